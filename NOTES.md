@@ -1,0 +1,20 @@
+# Notes
+
+## Open questions about the spec
+- "She scores for each question it needs." Does a question count when her earlier answers already
+  imply its answer? Here it does: the machine didn't work it out, so it needed to ask. Leading a
+  machine into such questions is part of the game, and they're the only ones that can be refused.
+- Can two boxes weigh the same? Here they can't, since each question is "which is heavier?".
+- Which is the middle one of an even row? Here every row is odd: 5, 7 or 9 boxes.
+
+## Rules that must always hold
+1. An answer that contradicts my earlier ones, even through a long chain, is refused, and changes
+   nothing. Any other answer is accepted.
+2. A refusal shows me a chain of answers that I really gave, which leads to the opposite.
+3. The pane shows everything that my answers imply, and nothing that they don't.
+4. The revealed weights agree with every answer that I gave.
+5. The machine decides using only what I've told it. It never guesses: the box that it names is
+   right for all weights that fit my answers.
+6. I score one point for each question that I answer, and rewinding takes back exactly my last
+   answer, with its point.
+7. The score that I'm told to aim for can be reached, and can't be beaten.
