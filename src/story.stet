@@ -1,0 +1,119 @@
+// The player's story: the answers that she has given, and all that follows from them.
+
+pub const max_boxes = 9
+
+// A box's position in the row.
+pub type BoxId = Int where 0 <= it < max_boxes
+pub type RowSize = Int where 1 <= it <= max_boxes
+
+pub data Answer { heavier: BoxId, lighter: BoxId }
+
+// Boxes from heavy to light, each of which was said to be heavier than the next.
+pub type Chain = List<BoxId>
+
+// `chains[a][b]` is a shortest chain from a down to b, or empty if there's none. A box has a chain
+// to itself, of just that box.
+type Chains = [[Chain; max_boxes]; max_boxes]
+
+pub type Story { pub readonly size: RowSize, pub readonly answers: List<Answer>, chains: Chains }
+  // Nothing is made up: each chain consists of answers that were given.
+  claim every a: BoxId, b: BoxId {
+    if leads(@chains, a, b) { is_chain(@answers, @chains[a][b], a, b) }
+  }
+  // Nothing is missed: each answer is a chain, and so are two chains that meet.
+  claim every box: BoxId { leads(@chains, box, box) }
+  claim every answer in @answers {
+    answer.heavier != answer.lighter and leads(@chains, answer.heavier, answer.lighter)
+  }
+  claim every a: BoxId, b: BoxId, c: BoxId {
+    if leads(@chains, a, b) and leads(@chains, b, c) { leads(@chains, a, c) }
+  }
+  // The story never contradicts itself.
+  claim every a: BoxId, b: BoxId {
+    if leads(@chains, a, b) and leads(@chains, b, a) { a == b }
+  }
+
+spec fn leads(chains: Chains, from: BoxId, to: BoxId) -> Bool { chains[from][to].size > 0 }
+
+pub spec fn is_chain(answers: [Answer], chain: [BoxId], from: BoxId, to: BoxId) -> Bool {
+  chain.size > 0 and chain[0] == from and chain[chain.size - 1] == to and every i in 1..chain.size {
+    answers.has(Answer { heavier: chain[i - 1], lighter: chain[i] })
+  }
+}
+
+// The refusal of an answer. The chain leads down from the box that it called lighter.
+pub data Contradiction { chain: Chain }
+
+pub fn Story.new(size: RowSize) -> Story {
+  claim result.size == size and result.answers.is_empty()
+
+  var chains: Chains = [[[]; max_boxes]; max_boxes]
+  for box in 0..max_boxes { chains[box][box] = [box] }
+  Story { size, answers: [], chains }
+}
+
+// Whether the answers imply that a is heavier than b, directly or through other boxes.
+pub fn Story.implies(self, a: BoxId, b: BoxId) -> Bool { a != b and not @chains[a][b].is_empty() }
+
+// Adds an answer, unless the earlier ones imply the opposite.
+pub fn Story.tell(edit self, answer: Answer) {
+  require answer.heavier != answer.lighter
+
+  claim fails == (old self).implies(answer.lighter, answer.heavier)
+  claim if fails Contradiction { chain } {
+    is_chain(@answers, chain, answer.lighter, answer.heavier)
+  }
+
+  claim if fails { identical(self, old self) }
+  claim if succeeds { @answers == old @answers + [answer] and @size == old @size }
+
+  if @implies(answer.lighter, answer.heavier) {
+    fail Contradiction { chain: @chains[answer.lighter][answer.heavier] }
+  }
+
+  @answers.push(answer)
+  @chains = chains_after(@chains, answer)
+}
+
+// Joins each chain that ends at the answer's heavier box to each that starts at its lighter one.
+fn chains_after(chains: Chains, answer: Answer) -> Chains {
+  claim every a: BoxId, b: BoxId { is_updated(chains, answer, a, b, result[a][b]) }
+
+  var updated: Chains = [[[]; max_boxes]; max_boxes]
+  for a in 0..max_boxes {
+    invariant every x: BoxId, y: BoxId {
+      if x < a { is_updated(chains, answer, x, y, updated[x][y]) }
+    }
+
+    updated[a] = row_after(chains, answer, a)
+  }
+
+  updated
+}
+
+fn row_after(chains: Chains, answer: Answer, a: BoxId) -> [Chain; max_boxes] {
+  claim every b: BoxId { is_updated(chains, answer, a, b, result[b]) }
+
+  var row = chains[a]
+  upper = chains[a][answer.heavier]
+  for b in 0..max_boxes {
+    invariant every y: BoxId {
+      if y < b { is_updated(chains, answer, a, y, row[y]) } else { row[y] == chains[a][y] }
+    }
+
+    lower = chains[answer.lighter][b]
+    if upper.is_empty() or lower.is_empty() { continue }
+    if row[b].is_empty() or upper.size + lower.size < row[b].size { row[b] = upper + lower }
+  }
+
+  row
+}
+
+spec fn is_updated(chains: Chains, answer: Answer, a: BoxId, b: BoxId, chain: [BoxId]) -> Bool {
+  if leads(chains, a, answer.heavier) and leads(chains, answer.lighter, b) {
+    chain == chains[a][answer.heavier] + chains[answer.lighter][b]
+      or (leads(chains, a, b) and chain == chains[a][b])
+  } else {
+    chain == chains[a][b]
+  }
+}

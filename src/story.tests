@@ -1,0 +1,55 @@
+fn story_of(pairs: [(BoxId, BoxId)]) -> Story {
+  var story = Story.new(max_boxes)
+  for (heavier, lighter) in pairs { story.tell(Answer { heavier, lighter }) }
+  story
+}
+
+test "the opposite of an earlier answer is refused, and the same answer isn't" {
+  var story = story_of([(0, 1)])
+  expect story.tell(Answer { heavier: 1, lighter: 0 }) fails Contradiction { chain: [0, 1] }
+  story.tell(Answer { heavier: 0, lighter: 1 })
+}
+
+test "a chain through every box is found, though it was told in pieces" {
+  var story = story_of([(7, 8), (0, 1), (3, 4), (5, 6), (1, 2), (6, 7), (4, 5), (2, 3)])
+  expect story.tell(Answer { heavier: 8, lighter: 0 }) fails Contradiction {
+    chain: [0, 1, 2, 3, 4, 5, 6, 7, 8],
+  }
+}
+
+test "a refusal takes a shortcut if there is one" {
+  var story = story_of([(0, 1), (1, 2), (2, 3), (3, 4), (1, 3)])
+  expect story.tell(Answer { heavier: 4, lighter: 0 }) fails Contradiction { chain: [0, 1, 3, 4] }
+}
+
+// A plain model: the fewest answers that lead down from one box to another.
+fn distance(answers: [Answer], from: BoxId, to: BoxId) -> Int? {
+  var reached: List<BoxId> = [from]
+  for steps in 0..max_boxes {
+    if reached.has(to) { return steps }
+    reached = answers.filter(answer => reached.has(answer.heavier)).map(answer => answer.lighter)
+  }
+
+  none
+}
+
+test "refusals and implications match a plain search" (attempts: List<Answer>) {
+  var story = Story.new(max_boxes), accepted = List<Answer>()
+  for answer in attempts.filter(answer => answer.heavier != answer.lighter) {
+    opposite = distance(accepted, answer.lighter, answer.heavier)
+    story.tell(answer) catch refusal {
+      expect opposite == refusal.chain.size - 1
+      continue
+    }
+
+    expect opposite is none
+    accepted.push(answer)
+  }
+
+  expect story.answers == accepted
+  for a in 0..max_boxes {
+    for b in 0..max_boxes {
+      expect story.implies(a, b) == (a != b and distance(accepted, a, b) is not none)
+    }
+  }
+}
