@@ -1,10 +1,15 @@
 // The player's story: the answers that she has given, and all that follows from them.
+import arrays
 
 pub const max_boxes = 9
 
 // A box's position in the row.
 pub type BoxId = Int where 0 <= it < max_boxes
 pub type RowSize = Int where 1 <= it <= max_boxes
+
+const all_boxes: [BoxId; max_boxes] = [0, 1, 2, 3, 4, 5, 6, 7, 8]
+
+pub type Weights = [Int; max_boxes]
 
 pub data Answer { heavier: BoxId, lighter: BoxId }
 
@@ -41,6 +46,10 @@ pub spec fn is_chain(answers: [Answer], chain: [BoxId], from: BoxId, to: BoxId) 
   }
 }
 
+pub spec fn fits(weights: Weights, answers: [Answer]) -> Bool {
+  every answer in answers { weights[answer.heavier] > weights[answer.lighter] }
+}
+
 // The refusal of an answer. The chain leads down from the box that it called lighter.
 pub data Contradiction { chain: Chain }
 
@@ -54,6 +63,15 @@ pub fn Story.new(size: RowSize) -> Story {
 
 // Whether the answers imply that a is heavier than b, directly or through other boxes.
 pub fn Story.implies(self, a: BoxId, b: BoxId) -> Bool { a != b and not @chains[a][b].is_empty() }
+
+// How many boxes are known to be heavier than this one.
+pub fn Story.count_heavier(self, box: BoxId) -> Int {
+  all_boxes.count(other => @implies(other, box))
+}
+
+pub fn Story.count_lighter(self, box: BoxId) -> Int {
+  all_boxes.count(other => @implies(box, other))
+}
 
 // Adds an answer, unless the earlier ones imply the opposite.
 pub fn Story.tell(edit self, answer: Answer) {
@@ -73,6 +91,23 @@ pub fn Story.tell(edit self, answer: Answer) {
 
   @answers.push(answer)
   @chains = chains_after(@chains, answer)
+}
+
+// Weights in kilograms, one for each box, that agree with every answer. No two are the same.
+pub fn Story.weights(self) -> Weights {
+  claim fits(result, @answers)
+  claim every a: BoxId, b: BoxId {
+    if a != b { result[a] != result[b] }
+  }
+
+  prove every answer in @answers {
+    @count_lighter(answer.heavier) > @count_lighter(answer.lighter)
+  } by {
+    heavier_outweighs_more(self, answer.heavier, answer.lighter)
+  }
+
+  // The last digit breaks ties.
+  arrays.filled_by(box => 10 * (1 + @count_lighter(box)) + box)
 }
 
 // Joins each chain that ends at the answer's heavier box to each that starts at its lighter one.
@@ -116,4 +151,48 @@ spec fn is_updated(chains: Chains, answer: Answer, a: BoxId, b: BoxId, chain: [B
   } else {
     chain == chains[a][b]
   }
+}
+
+// What the story implies is true of any weights that fit it. So an answer is only refused if no
+// weights could fit it.
+pub proof fn implied_is_true(story: Story, weights: Weights, a: BoxId, b: BoxId) {
+  require fits(weights, story.answers), story.implies(a, b)
+
+  claim weights[a] > weights[b]
+
+  chain_descends(story.answers, weights, story.chains[a][b], a, b)
+}
+
+proof fn chain_descends(answers: [Answer], weights: Weights, chain: [BoxId], a: BoxId, b: BoxId) {
+  require fits(weights, answers), is_chain(answers, chain, a, b)
+
+  claim a == b and chain.size == 1 or weights[a] > weights[b]
+
+  if chain.size > 1 {
+    chain_descends(answers, weights, chain[..chain.size - 1], a, chain[chain.size - 2])
+  }
+}
+
+proof fn heavier_outweighs_more(story: Story, a: BoxId, b: BoxId) {
+  require story.implies(a, b)
+
+  claim story.count_lighter(a) > story.count_lighter(b)
+
+  prove all_boxes[b] == b
+
+  count_grows(all_boxes, other => story.implies(b, other), other => story.implies(a, other))
+}
+
+// A wider test counts at least as many boxes, and more if some box passes only that one.
+proof fn count_grows(boxes: [BoxId], narrow: fn(BoxId) -> Bool, wide: fn(BoxId) -> Bool) {
+  require every box in boxes {
+    if narrow(box) { wide(box) }
+  }
+
+  claim boxes.count(narrow) <= boxes.count(wide)
+  claim if boxes.any(box => wide(box) and not narrow(box)) {
+    boxes.count(narrow) < boxes.count(wide)
+  }
+
+  if boxes.size > 0 { count_grows(boxes[..boxes.size - 1], narrow, wide) }
 }

@@ -53,3 +53,7 @@ test "refusals and implications match a plain search" (attempts: List<Answer>) {
     }
   }
 }
+
+test "the weights follow a chain, and differ even where nothing was said" {
+  expect story_of([(2, 0), (0, 1)]).weights() == [20, 11, 32, 13, 14, 15, 16, 17, 18]
+}
