@@ -61,8 +61,26 @@ pub fn Story.new(size: RowSize) -> Story {
   Story { size, answers: [], chains }
 }
 
+// The boxes in this story's row, from the left.
+pub fn Story.row(self) -> List<BoxId> { all_boxes[..@size] }
+
+// Whether she said that a is heavier than b, or none if she wasn't asked about that very pair.
+pub fn Story.said(self, a: BoxId, b: BoxId) -> Bool? {
+  if @answers.has(Answer { heavier: a, lighter: b }) { return true }
+  if @answers.has(Answer { heavier: b, lighter: a }) { return false }
+  none
+}
+
 // Whether the answers imply that a is heavier than b, directly or through other boxes.
 pub fn Story.implies(self, a: BoxId, b: BoxId) -> Bool { a != b and not @chains[a][b].is_empty() }
+
+pub fn Story.relates(self, a: BoxId, b: BoxId) -> Bool { @implies(a, b) or @implies(b, a) }
+
+// The box's place, where 1 is the heaviest, if the answers leave no doubt about it.
+pub fn Story.certain_place(self, box: BoxId) -> Int? {
+  if not @row().all(other => other == box or @relates(box, other)) { return none }
+  1 + @row().count(other => @implies(other, box))
+}
 
 // How many boxes are known to be heavier than this one.
 pub fn Story.count_heavier(self, box: BoxId) -> Int {
@@ -161,6 +179,29 @@ pub proof fn implied_is_true(story: Story, weights: Weights, a: BoxId, b: BoxId)
   claim weights[a] > weights[b]
 
   chain_descends(story.answers, weights, story.chains[a][b], a, b)
+}
+
+// A place that's certain is the box's place under any weights that fit the story.
+pub proof fn certain_is_true(story: Story, weights: Weights, box: BoxId) {
+  require fits(weights, story.answers)
+
+  claim if story.certain_place(box) is some(place) {
+    place == 1 + story.row().count(other => weights[other] > weights[box])
+  }
+
+  prove every a: BoxId, b: BoxId {
+    if story.implies(a, b) { weights[a] > weights[b] }
+  } by {
+    implied_is_true(story, weights, a, b)
+  }
+
+  if story.certain_place(box) is not none {
+    count_same(
+      story.row(),
+      other => story.implies(other, box),
+      other => weights[other] > weights[box],
+    )
+  }
 }
 
 proof fn chain_descends(answers: [Answer], weights: Weights, chain: [BoxId], a: BoxId, b: BoxId) {

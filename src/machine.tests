@@ -1,0 +1,50 @@
+// These tests play every game that a machine allows, by giving both answers to each question.
+import ./story { Answer, Contradiction }
+
+// The lowest and highest scores of all the games that go on from this story. Each question has to
+// be a new one about the row, and each game has to end with weights that prove the machine right.
+fn score_range(machine: Machine, story: Story) -> (Int, Int) {
+  match machine.next_move(story) {
+    :announce(box) => {
+      weights = story.weights()
+      heavier = weights[..story.size].count(weight => weight > weights[box])
+      expect box < story.size
+      expect heavier == match machine.goal {
+        :heaviest => 0
+      }
+
+      (story.answers.size, story.answers.size)
+    }
+    :ask(question, _) => {
+      expect question.right < story.size and story.said(question.left, question.right) is none
+      var lowest = Int.max_value(), highest = 0
+      for (heavier, lighter) in [(question.left, question.right), (question.right, question.left)] {
+        var next = story
+        next.tell(Answer { heavier, lighter }) catch Contradiction(_) { continue }
+        (low, high) = score_range(machine, next)
+        (lowest, highest) = (min(lowest, low), max(highest, high))
+      }
+
+      (lowest, highest)
+    }
+  }
+}
+
+// The ranges for rows of 5, 7 and 9 boxes.
+fn score_ranges(machine: Machine) -> List<(Int, Int)> {
+  [
+    score_range(machine, Story.new(5)),
+    score_range(machine, Story.new(7)),
+    score_range(machine, Story.new(9)),
+  ]
+}
+
+test "the Skeptic can be made to ask about every pair" {
+  set_time_limit(120s)
+  expect score_ranges(:skeptic) == [(4, 10), (6, 21), (8, 36)]
+}
+
+test "the Librarian's worst case is binary insertion's" {
+  set_time_limit(120s)
+  expect score_ranges(:librarian) == [(6, 8), (10, 14), (16, 21)]
+}

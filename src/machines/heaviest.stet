@@ -1,0 +1,47 @@
+// The machines that look for the heaviest box.
+import ../move { Move, ask, pile }
+import ../story { BoxId, Story }
+
+// Believes in a champion only once it has beaten every other box in person.
+pub fn skeptic(story: Story) -> Move {
+  var champion: BoxId = 0
+  loop {
+    others = story.row().filter(box => box != champion)
+    unbeaten = others.filter(box => story.said(champion, box) != true)
+    rival = unbeaten.first() else return :announce(champion)
+    if story.said(champion, rival) is none {
+      return ask(champion, rival, step: 2, piles: [
+        pile("Champion", [champion]),
+        pile("Has beaten", others.filter(box => not unbeaten.has(box))),
+        pile("Must face", unbeaten),
+      ])
+    }
+
+    champion = rival
+  }
+}
+
+// Sorts the whole row by binary insertion, and only then looks at the heavy end.
+pub fn librarian(story: Story) -> Move {
+  row = story.row()
+  var shelf = List<BoxId>()
+  for at, box in row {
+    var from = 0, to = shelf.size
+    while from < to {
+      middle = (from + to) / 2
+      is_heavier = story.said(box, shelf[middle])
+        else return ask(box, shelf[middle], step: 2, piles: [
+          pile("Shelf", shelf),
+          pile("Placing", [box]),
+          pile("Among", shelf[from..to]),
+          pile("Waiting", row[at + 1..]),
+        ])
+
+      if is_heavier { to = middle } else { from = middle + 1 }
+    }
+
+    shelf.insert(from, box)
+  }
+
+  :announce(shelf[0])
+}

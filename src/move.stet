@@ -1,0 +1,20 @@
+// What a machine does next.
+import ./story { BoxId }
+
+pub type Move = ask(Question, Progress) | announce(BoxId)
+
+// Which of two boxes is heavier? They're named by where they stand in the row.
+pub data Question { left: BoxId, right: BoxId } where left < right
+
+// How far a machine has got: a step of its plan, from 1, and the piles that it has sorted boxes
+// into.
+pub data Progress { step: Size, piles: List<Pile> }
+pub data Pile { label: Text, boxes: List<BoxId> }
+
+pub fn pile(label: Str, boxes: [BoxId]) -> Pile { Pile { label, boxes } }
+
+pub fn ask(a: BoxId, b: BoxId, step: Size, take piles: List<Pile>) -> Move {
+  require a != b
+
+  :ask(Question { left: min(a, b), right: max(a, b) }, Progress { step, piles })
+}
