@@ -4,23 +4,28 @@
 // until it comes to a question that it hasn't asked. So it can't know anything that it wasn't told,
 // and can't remember an answer that was taken back.
 import ./machines/heaviest
+import ./machines/runner_up
 import ./move { Move }
 import ./story { RowSize, Story }
 
 pub table Goal | title: Str {
   heaviest     | "the heaviest"
+  runner_up    | "the runner-up"
 }
 
 // The place of the box that's wanted, where 1 is the heaviest.
 pub fn Goal.place(self, _size: RowSize) -> Int {
   match self {
     :heaviest => 1
+    :runner_up => 2
   }
 }
 
 pub table Machine | title: Str      | goal: Goal {
   skeptic         | "The Skeptic"   | :heaviest
   librarian       | "The Librarian" | :heaviest
+  judge           | "The Judge"     | :runner_up
+  referee         | "The Referee"   | :runner_up
 }
 
 pub fn Machine.next_move(self, story: Story) -> Move uses nothing {
@@ -29,6 +34,8 @@ pub fn Machine.next_move(self, story: Story) -> Move uses nothing {
   move = match self {
     :skeptic => heaviest.skeptic(story)
     :librarian => heaviest.librarian(story)
+    :judge => runner_up.judge(story)
+    :referee => runner_up.referee(story)
   }
 
   if move is :announce(box) and story.certain_place(box) != @goal.place(story.size) {

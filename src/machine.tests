@@ -11,6 +11,7 @@ fn score_range(machine: Machine, story: Story) -> (Int, Int) {
       expect box < story.size
       expect heavier == match machine.goal {
         :heaviest => 0
+        :runner_up => 1
       }
 
       (story.answers.size, story.answers.size)
@@ -47,4 +48,14 @@ test "the Skeptic can be made to ask about every pair" {
 test "the Librarian's worst case is binary insertion's" {
   set_time_limit(120s)
   expect score_ranges(:librarian) == [(6, 8), (10, 14), (16, 21)]
+}
+
+test "the Judge needs one or two questions for each challenger" {
+  set_time_limit(120s)
+  expect score_ranges(:judge) == [(4, 7), (6, 11), (8, 15)]
+}
+
+test "the Referee needs n + ceil(log2 n) - 2 questions at worst" {
+  set_time_limit(120s)
+  expect score_ranges(:referee) == [(5, 6), (7, 8), (9, 11)]
 }

@@ -5,7 +5,7 @@ pub const max_boxes = 9
 
 // A box's position in the row.
 pub type BoxId = Int where 0 <= it < max_boxes
-pub type RowSize = Int where 1 <= it <= max_boxes
+pub type RowSize = Int where 2 <= it <= max_boxes
 
 const all_boxes: [BoxId; max_boxes] = [0, 1, 2, 3, 4, 5, 6, 7, 8]
 
