@@ -1,5 +1,6 @@
 // These tests play every game that a machine allows, by giving both answers to each question.
-import ./story { Answer, Contradiction }
+import ./move { Side }
+import ./story { Contradiction }
 
 // The lowest and highest scores of all the games that go on from this story. Each question has to
 // be a new one about the row, and each game has to end with weights that prove the machine right.
@@ -12,6 +13,7 @@ fn score_range(machine: Machine, story: Story) -> (Int, Int) {
       expect heavier == match machine.goal {
         :heaviest => 0
         :runner_up => 1
+        :middle => story.size - 1 - heavier
       }
 
       (story.answers.size, story.answers.size)
@@ -19,9 +21,9 @@ fn score_range(machine: Machine, story: Story) -> (Int, Int) {
     :ask(question, _) => {
       expect question.right < story.size and story.said(question.left, question.right) is none
       var lowest = Int.max_value(), highest = 0
-      for (heavier, lighter) in [(question.left, question.right), (question.right, question.left)] {
+      for side in Side.all {
         var next = story
-        next.tell(Answer { heavier, lighter }) catch Contradiction(_) { continue }
+        next.tell(question.answer(side)) catch Contradiction(_) { continue }
         (low, high) = score_range(machine, next)
         (lowest, highest) = (min(lowest, low), max(highest, high))
       }
@@ -58,4 +60,28 @@ test "the Judge needs one or two questions for each challenger" {
 test "the Referee needs n + ceil(log2 n) - 2 questions at worst" {
   set_time_limit(120s)
   expect score_ranges(:referee) == [(5, 6), (7, 8), (9, 11)]
+}
+
+test "the Gambler can be made to ask about every pair" {
+  set_time_limit(120s)
+  expect score_ranges(:gambler) == [(4, 10), (6, 21), (8, 36)]
+}
+
+test "the Auditor can be made to ask about every pair" {
+  set_time_limit(120s)
+  expect score_ranges(:auditor) == [(4, 10), (6, 21), (8, 36)]
+}
+
+test "the Detective asks nothing that's implied" (sides: [Side; 19]) {
+  var story = Story.new(9)
+  for side in sides {
+    :ask(question, _) = Machine.detective.next_move(story) else break
+    expect not story.relates(question.left, question.right)
+    story.tell(question.answer(side))
+  }
+}
+
+test "the Detective needs far fewer questions at worst" {
+  set_time_limit(120s)
+  expect score_ranges(:detective) == [(5, 7), (9, 12), (12, 19)]
 }

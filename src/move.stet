@@ -1,10 +1,20 @@
 // What a machine does next.
-import ./story { BoxId }
+import ./story { Answer, BoxId }
 
 pub type Move = ask(Question, Progress) | announce(BoxId)
 
 // Which of two boxes is heavier? They're named by where they stand in the row.
 pub data Question { left: BoxId, right: BoxId } where left < right
+
+pub type Side = left | right
+
+// The answer that the box on this side is the heavier.
+pub fn Question.answer(self, side: Side) -> Answer {
+  match side {
+    :left => Answer { heavier: @left, lighter: @right }
+    :right => Answer { heavier: @right, lighter: @left }
+  }
+}
 
 // How far a machine has got: a step of its plan, from 1, and the piles that it has sorted boxes
 // into.
