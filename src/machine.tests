@@ -1,4 +1,5 @@
 // These tests play every game that a machine allows, by giving both answers to each question.
+import ./level { Level, Row }
 import ./move { Side }
 import ./story { Contradiction }
 
@@ -33,13 +34,13 @@ fn score_range(machine: Machine, story: Story) -> (Int, Int) {
   }
 }
 
-// The ranges for rows of 5, 7 and 9 boxes.
+// The ranges for rows of 5, 7 and 9 boxes. The top of each is what the player is told to aim for.
 fn score_ranges(machine: Machine) -> List<(Int, Int)> {
-  [
-    score_range(machine, Story.new(5)),
-    score_range(machine, Story.new(7)),
-    score_range(machine, Story.new(9)),
-  ]
+  Row.all.map(row => {
+    (lowest, highest) = score_range(machine, Story.new(row.size))
+    expect highest == Level { machine, row }.cruelest()
+    (lowest, highest)
+  })
 }
 
 test "the Skeptic can be made to ask about every pair" {

@@ -1,0 +1,49 @@
+fn skeptic_after(sides: [Side]) -> Game {
+  var game = Game.new(Level { machine: :skeptic, row: :short })
+  for side in sides { game.answer(side) }
+  game
+}
+
+test "a refused answer scores nothing, and the other answer then scores" {
+  var game = skeptic_after([:right, :right])
+  expect game.answer(:left) fails Contradiction { chain: [2, 1, 0] }
+  expect game.score() == 2
+  game.answer(:right)
+  expect game.score() == 3
+}
+
+test "there's nothing to answer once the machine has finished" {
+  game = skeptic_after([:left, :left, :left, :left, :left, :right])
+  expect game.move() == :announce(0) and game.score() == 4
+}
+
+test "rewound answers can be replayed until a different one is given" {
+  var game = skeptic_after([:left, :left, :right])
+  game.rewind_all()
+  game.replay()
+  game.answer(:left)
+  expect game.score() == 2 and game.undone == [Answer { heavier: 3, lighter: 0 }]
+  game.answer(:left)
+  expect game.undone.is_empty()
+}
+
+type Action = answer(Side) | rewind | rewind_all | replay
+
+test "rewinding leaves no trace on the story or the machine" (level: Level, actions: List<Action>) {
+  var game = Game.new(level)
+  for action in actions {
+    match action {
+      :answer(side) => game.answer(side) catch Contradiction(_) {}
+      :rewind => game.rewind()
+      :rewind_all => game.rewind_all()
+      :replay => game.replay()
+    }
+  }
+
+  var fresh = Game.new(level)
+  for answer in game.story.answers {
+    fresh.answer(if answer.heavier < answer.lighter { :left } else { :right })
+  }
+
+  expect fresh.story == game.story and fresh.move() == game.move()
+}
