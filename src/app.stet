@@ -18,3 +18,18 @@ pub fn App.answer(edit self, side: Side) {
   @refusal.clear()
   @game.answer(side) catch contradiction { @refusal = contradiction.chain }
 }
+
+pub fn App.rewind(edit self) {
+  @refusal.clear()
+  @game.rewind()
+}
+
+pub fn App.rewind_all(edit self) {
+  @refusal.clear()
+  @game.rewind_all()
+}
+
+pub fn App.replay(edit self) {
+  @refusal.clear()
+  @game.replay()
+}

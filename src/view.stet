@@ -5,6 +5,7 @@ import ./game { Game }
 import ./move { Move, Side }
 import ./view/look { faint, name, prize, run, strong }
 import ./view/stage
+import ./view/tape
 
 // This runs again after every key, so it changes the state only inside a handler.
 pub fn show(edit app: App) {
@@ -12,7 +13,9 @@ pub fn show(edit app: App) {
   header(app.game)
   stage.show(app.game, move, app.refusal)
   ui.spacer()
+  tape.show(app.game, app.refusal)
   answer_keys(edit app, move)
+  rewind_keys(edit app)
   if ui.is_pressed(:char('q'), help: "quit") { ui.quit() }
   ui.key_help()
 }
@@ -41,10 +44,19 @@ fn answer_keys(edit app: App, move: Move) {
   :ask(question, _) = move else return
   for side in Side.all {
     letter = name(question.answer(side).heavier)
-    if ui.is_pressed(if side is :left { :left } else { :right }, help: "{letter} is heavier")
+    if ui.is_pressed(if side is :left { :left } else { :right }, help: "{letter}")
         or ui.is_pressed(:char(letter))
         or ui.is_pressed(:char(letter.lower_ascii())) {
       app.answer(side)
     }
   }
+}
+
+fn rewind_keys(edit app: App) {
+  if app.game.score() > 0 {
+    if ui.is_pressed(:up, help: "rewind") or ui.is_pressed(:backspace) { app.rewind() }
+    if ui.is_pressed(:char('r'), help: "restart") { app.rewind_all() }
+  }
+
+  if not app.game.undone.is_empty() and ui.is_pressed(:down, help: "replay") { app.replay() }
 }

@@ -1,5 +1,7 @@
 // A Session runs the view with no terminal.
 
+const up = "\x1b[A"
+const down = "\x1b[B"
 const left = "\x1b[D"
 const right = "\x1b[C"
 
@@ -31,4 +33,23 @@ test "the machine names its box, and the score is judged" {
   expect screen_after("aaaa")
     .contains("It needed 4 questions. Crueler answers would cost it 6 more.")
   expect screen_after(right.repeat(10)).contains("It needed 10 questions. ★ Nobody")
+}
+
+test "a rewind asks the question again, and says what was chosen last time" {
+  screen = screen_after("bc" + each(up, "\x7f"))
+  expect screen.contains("Score 1 ") and screen.contains("Which is heavier, B or C?")
+  expect screen.contains("Last time you chose C. Would B be crueler?")
+  expect screen.contains("#1 B>A │ #2 C>B")
+}
+
+test "replaying undoes a restart" {
+  expect screen_after("bccr").contains("Score 0 ")
+  expect screen_after("bccr" + down.repeat(4)) == screen_after("bcc")
+}
+
+test "a rewind clears a refusal" { expect not screen_after("bca" + up).contains("Refused") }
+
+test "the tape follows a long story" {
+  expect screen_after(right.repeat(10)).contains("#10 E>C")
+  expect screen_after(right.repeat(10) + "r").contains("│ #1 B>A")
 }

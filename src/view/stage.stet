@@ -83,6 +83,10 @@ fn show_advice(game: Game, question: Question) {
   ui.label("")
   if game.story.relates(question.left, question.right) {
     centered([run("Your answers already settle this one. Don't contradict yourself!", prize)])
+  } else if game.undone.last() is some(before) {
+    centered([
+      run("Last time you chose {name(before.heavier)}. Would {name(before.lighter)} be crueler?"),
+    ])
   } else if game.story.answers.last() is some(last) {
     centered([
       run("You said that {name(last.heavier)} is heavier than {name(last.lighter)}.", faint),
