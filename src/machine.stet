@@ -34,6 +34,47 @@ pub table Machine | title: Str      | goal: Goal {
   detective       | "The Detective" | :middle
 }
 
+// The steps that the player is shown. A machine's Progress names one of these.
+pub fn Machine.plan(self) -> [Str; 3] {
+  match self {
+    :skeptic => [
+      "Crown the first box.",
+      "Weigh the champion against every other box, from the left.",
+      "If it loses, crown the winner and start again.",
+    ]
+    :librarian => [
+      "Shelve each box, heaviest first.",
+      "To find its slot, keep halving the boxes that it could go among.",
+      "When all are shelved, name the first.",
+    ]
+    :judge => [
+      "Award gold and silver to A and B.",
+      "Weigh the next box against silver.",
+      "If it wins, weigh it against gold. At the end, name the silver.",
+    ]
+    :referee => [
+      "Hold a knockout. An odd box out rests at each end by turns.",
+      "Play off the boxes that lost to the champion itself.",
+      "Name the winner of the play-off.",
+    ]
+    :gambler => [
+      "Bet on the leftmost box: the pivot.",
+      "Weigh the rest against it.",
+      "If it isn't the middle one, keep the side that has it and bet again.",
+    ]
+    :auditor => [
+      "Suspect each box, from the left.",
+      "Weigh it against the others, until over half fall on one side.",
+      "If that never happens, name it.",
+    ]
+    :detective => [
+      "Rule out each box that can't be in the middle.",
+      "Weigh the two unrelated suspects whose places are most alike.",
+      "Name the last suspect left.",
+    ]
+  }
+}
+
 pub fn Machine.next_move(self, story: Story) -> Move uses nothing {
   claim if result is :announce(box) { story.certain_place(box) == @goal.place(story.size) }
 

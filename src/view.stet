@@ -4,6 +4,7 @@ import ./app { App }
 import ./game { Game }
 import ./move { Move, Side }
 import ./view/look { faint, name, prize, run, strong }
+import ./view/plan
 import ./view/stage
 import ./view/tape
 
@@ -12,7 +13,10 @@ pub fn show(edit app: App) {
   move = app.game.move()
   header(app.game)
   stage.show(app.game, move, app.refusal)
-  ui.spacer()
+  ui.row(height: :fill, () => {
+    if move is :ask(_, progress) { plan.show(app.game.level.machine, move, progress) }
+  })
+
   tape.show(app.game, app.refusal)
   answer_keys(edit app, move)
   rewind_keys(edit app)

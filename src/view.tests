@@ -53,3 +53,10 @@ test "the tape follows a long story" {
   expect screen_after(right.repeat(10)).contains("#10 E>C")
   expect screen_after(right.repeat(10) + "r").contains("│ #1 B>A")
 }
+
+test "the plan pane marks the current step, and shows the machine's piles" {
+  screen = screen_after("ac")
+  expect screen.contains("▶ Weigh the champion")
+  expect screen.contains("Champion    C ") and screen.contains("Has beaten  A ")
+  expect screen.contains("Must face   B D E ")
+}
