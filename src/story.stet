@@ -181,6 +181,18 @@ pub proof fn implied_is_true(story: Story, weights: Weights, a: BoxId, b: BoxId)
   chain_descends(story.answers, weights, story.chains[a][b], a, b)
 }
 
+// However long a chain of answers is, the story implies that its first box is heavier than its
+// last.
+pub proof fn chain_is_implied(story: Story, chain: [BoxId], a: BoxId, b: BoxId) {
+  require is_chain(story.answers, chain, a, b), chain.size > 1
+
+  claim story.implies(a, b)
+
+  if chain.size > 2 {
+    chain_is_implied(story, chain[..chain.size - 1], a, chain[chain.size - 2])
+  }
+}
+
 // A place that's certain is the box's place under any weights that fit the story.
 pub proof fn certain_is_true(story: Story, weights: Weights, box: BoxId) {
   require fits(weights, story.answers)

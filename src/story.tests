@@ -57,3 +57,33 @@ test "refusals and implications match a plain search" (attempts: List<Answer>) {
 test "the weights follow a chain, and differ even where nothing was said" {
   expect story_of([(2, 0), (0, 1)]).weights() == [20, 11, 32, 13, 14, 15, 16, 17, 18]
 }
+
+// Every order of these boxes, from heavy to light.
+fn orders(boxes: [BoxId]) -> List<List<BoxId>> {
+  if boxes.is_empty() { return [[]] }
+  boxes.flat_map(first => orders(boxes.filter(box => box != first)).map(rest => [first] + rest))
+}
+
+type FewBoxes = BoxId where it < 5
+
+test "a box can take just the places that its two counts leave" (
+  pairs: List<(FewBoxes, FewBoxes)>,
+) {
+  var story = Story.new(5)
+  for (heavier, lighter) in pairs {
+    if heavier != lighter {
+      story.tell(Answer { heavier, lighter }) catch Contradiction(_) {}
+    }
+  }
+
+  fitting = orders(story.row()).filter(order => story.answers.all(answer => {
+    order[..order.find(answer.lighter) else panic("it has every box")].has(answer.heavier)
+  }))
+
+  for box in story.row() {
+    for above in 0..5 {
+      expect fitting.any(order => order[above] == box)
+        == (story.count_heavier(box) <= above < 5 - story.count_lighter(box))
+    }
+  }
+}

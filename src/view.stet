@@ -3,6 +3,7 @@ import extra/term_ui as ui
 import ./app { App }
 import ./game { Game }
 import ./move { Move, Side }
+import ./view/implied
 import ./view/look { faint, name, prize, run, strong }
 import ./view/plan
 import ./view/stage
@@ -15,6 +16,7 @@ pub fn show(edit app: App) {
   stage.show(app.game, move, app.refusal)
   ui.row(height: :fill, () => {
     if move is :ask(_, progress) { plan.show(app.game.level.machine, move, progress) }
+    implied.show(app.game, move)
   })
 
   tape.show(app.game, app.refusal)

@@ -60,3 +60,11 @@ test "the plan pane marks the current step, and shows the machine's piles" {
   expect screen.contains("Champion    C ") and screen.contains("Has beaten  A ")
   expect screen.contains("Must face   B D E ")
 }
+
+test "the other pane shows what was said, what follows, and the places that are left" {
+  screen = screen_after("bc")
+  expect screen.contains("      BC > A             ··━━━ ")
+  expect screen.contains("       C > B > A         ·━━━· ")
+  expect screen.contains("           C > AB        ◆━━·· ")
+  expect screen.contains("           D             ◆━━━━ ")
+}
