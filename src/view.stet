@@ -6,6 +6,7 @@ import ./move { Move, Side }
 import ./view/implied
 import ./view/look { faint, name, prize, run, strong }
 import ./view/plan
+import ./view/scales
 import ./view/stage
 import ./view/tape
 
@@ -15,7 +16,11 @@ pub fn show(edit app: App) {
   header(app.game)
   stage.show(app.game, move, app.refusal)
   ui.row(height: :fill, () => {
-    if move is :ask(_, progress) { plan.show(app.game.level.machine, move, progress) }
+    match move {
+      :ask(_, progress) => plan.show(app.game.level.machine, move, progress)
+      :announce(_) => scales.show(app.game.story, move)
+    }
+
     implied.show(app.game, move)
   })
 

@@ -68,3 +68,11 @@ test "the other pane shows what was said, what follows, and the places that are 
   expect screen.contains("           C > AB        ◆━━·· ")
   expect screen.contains("           D             ◆━━━━ ")
 }
+
+test "the weights are shown only at the end" {
+  expect not screen_after("aaa").contains("kg")
+  screen = screen_after("bbbbb")
+  expect screen.contains("10 kg   51 kg   12 kg   13 kg   14 kg")
+  expect screen.contains("B  51 kg  ■") and screen.contains("A  10 kg  ■")
+  expect not screen_after("bbbbb" + up).contains("kg")
+}

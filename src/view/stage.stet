@@ -5,7 +5,7 @@ import extra/tui { Frame, Run }
 import ../game { Game }
 import ../move { Move, Question }
 import ../story { Answer, BoxId, Chain, Story }
-import ./look { alarm, faint, name, prize, run, strong }
+import ./look { alarm, faint, name, plain, prize, run, strong }
 
 const box_pitch = 8
 
@@ -14,7 +14,16 @@ pub fn show(game: Game, move: Move, refusal: Chain) {
   ui.canvas(height: :fixed(4), (edit frame) => {
     start = (frame.columns - game.story.size * box_pitch + 1) / 2
     for box in game.story.row() {
-      draw_box(edit frame, start + box * box_pitch, box, move, refusal)
+      column = start + box * box_pitch
+      draw_box(edit frame, column, box, move, refusal)
+      if move is :announce(_) {
+        frame.put(
+          column + 1,
+          3,
+          "{game.story.weights()[box]} kg",
+          look.spotlight(move, box) else plain,
+        )
+      }
     }
   })
 
