@@ -1,6 +1,7 @@
 // The state of the interface, and what the player can do to it. It knows nothing about the screen.
 import ./game { Game }
-import ./level { Level }
+import ./level { Level, Row }
+import ./machine { Machine }
 import ./move { Side }
 import ./story { Chain }
 
@@ -8,15 +9,40 @@ pub type App {
   pub readonly game: Game,
   // Why the last answer was refused, or empty if it wasn't.
   pub readonly refusal: Chain = [],
+  // The level that's selected in the menu, or none if the menu is closed.
+  pub readonly choice: Level?,
+  // The best score of the games that were finished, for each level.
+  pub readonly best: Map<Level, Int> = Map(),
 }
 
 pub fn App.new() -> App {
-  App { game: Game.new(Level { machine: :skeptic, row: :short }) }
+  first = Level { machine: :skeptic, row: :short }
+  App { game: Game.new(first), choice: first }
+}
+
+pub fn App.open_menu(edit self) { @choice = @game.level }
+
+// Moves the menu's selection, which wraps around at the ends.
+pub fn App.move_choice(edit self, machines: Int = 0, rows: Int = 0) {
+  edit level = @choice else return
+  level.machine = Machine.all[(Int(level.machine) + machines).floor_mod(Machine.all.size)]
+  level.row = Row.all[(Int(level.row) + rows).floor_mod(Row.all.size)]
+}
+
+// Closes the menu. A game that's under way carries on if its level is the one that's selected.
+pub fn App.play(edit self) {
+  level = @choice.take() else return
+  if level != @game.level or @game.move() is :announce(_) { @game = Game.new(level) }
+  @refusal.clear()
 }
 
 pub fn App.answer(edit self, side: Side) {
   @refusal.clear()
   @game.answer(side) catch contradiction { @refusal = contradiction.chain }
+  if @game.move() is :announce(_) {
+    edit best = @best.get_or_insert(@game.level, 0)
+    best = max(best, @game.score())
+  }
 }
 
 pub fn App.rewind(edit self) {

@@ -34,6 +34,18 @@ pub table Machine | title: Str      | goal: Goal {
   detective       | "The Detective" | :middle
 }
 
+pub fn Machine.motto(self) -> Str {
+  match self {
+    :skeptic => "I believe nothing that I haven't heard in so many words."
+    :librarian => "How can one find anything until everything is in order?"
+    :judge => "Everyone gets a hearing. Some get two."
+    :referee => "Only those who lost to the best can be second best."
+    :gambler => "This one feels like the middle. I'm usually lucky."
+    :auditor => "I count everything, and I infer nothing."
+    :detective => "Whatever you can deduce, I have deduced already."
+  }
+}
+
 // The steps that the player is shown. A machine's Progress names one of these.
 pub fn Machine.plan(self) -> [Str; 3] {
   match self {

@@ -5,6 +5,7 @@ import ./game { Game }
 import ./move { Move, Side }
 import ./view/implied
 import ./view/look { faint, name, prize, run, strong }
+import ./view/menu
 import ./view/plan
 import ./view/scales
 import ./view/stage
@@ -12,8 +13,14 @@ import ./view/tape
 
 // This runs again after every key, so it changes the state only inside a handler.
 pub fn show(edit app: App) {
+  if app.choice is some(choice) { menu.show(edit app, choice) } else { show_game(edit app) }
+  if ui.is_pressed(:char('q'), help: "quit") { ui.quit() }
+  ui.key_help()
+}
+
+fn show_game(edit app: App) {
   move = app.game.move()
-  header(app.game)
+  header(app.game, app.best.get(app.game.level))
   stage.show(app.game, move, app.refusal)
   ui.row(height: :fill, () => {
     match move {
@@ -27,11 +34,10 @@ pub fn show(edit app: App) {
   tape.show(app.game, app.refusal)
   answer_keys(edit app, move)
   rewind_keys(edit app)
-  if ui.is_pressed(:char('q'), help: "quit") { ui.quit() }
-  ui.key_help()
+  if ui.is_pressed(:char('m'), help: "menu") or ui.is_pressed(:escape) { app.open_menu() }
 }
 
-fn header(game: Game) {
+fn header(game: Game, best: Int?) {
   machine = game.level.machine
   ui.row(() => {
     ui.styled_text(
@@ -44,6 +50,7 @@ fn header(game: Game) {
         run("Score "),
         run("{game.score()}", prize),
         run(" of a possible {game.level.cruelest()}", faint),
+        run(if best is some(points) { ", best {points}" } else { "" }, faint),
       ],
       wraps: false,
     )

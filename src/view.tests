@@ -5,10 +5,10 @@ const down = "\x1b[B"
 const left = "\x1b[D"
 const right = "\x1b[C"
 
-// Returns the text on the screen after these keys are typed.
+// Returns the text on the screen after the first level is started and these keys are typed.
 fn screen_after(keys: Str) -> Text {
   var app = App.new(), session = ui.Session.new((80, 24))
-  session.send_keys(keys)
+  session.send_keys("\r" + keys)
   frame = session.render((edit provider) => with ui.View = edit provider { show(edit app) })
   frame.text()
 }
@@ -75,4 +75,21 @@ test "the weights are shown only at the end" {
   expect screen.contains("10 kg   51 kg   12 kg   13 kg   14 kg")
   expect screen.contains("B  51 kg  ■") and screen.contains("A  10 kg  ■")
   expect not screen_after("bbbbb" + up).contains("kg")
+}
+
+test "the menu chooses the machine and the row, and wraps around" {
+  screen = screen_after("m" + up + left + "\r")
+  expect screen.contains("The Detective wants the middle one") and screen.contains("│  I  │")
+  expect screen_after("m" + down + right + "\r").contains("Score 0 of a possible 14")
+}
+
+test "the menu doesn't lose a game that's under way, but a finished one starts again" {
+  expect screen_after("bcm\r") == screen_after("bc")
+  expect screen_after("aaaam\r").contains("Score 0 of a possible 10, best 4")
+}
+
+test "only a finished game sets the best score, and a worse one doesn't lower it" {
+  expect screen_after("bccm").contains("[-/10]")
+  expect screen_after("aaaam").contains("[4/10]")
+  expect screen_after(right.repeat(10) + "raaaam").contains("[★ 10/10]")
 }

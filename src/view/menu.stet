@@ -1,0 +1,55 @@
+// The first screen, where the player chooses a machine and the number of boxes.
+import extra/term_ui as ui
+import extra/tui { Run, Style }
+import ../app { App }
+import ../level { Level, Row }
+import ../machine { Machine }
+import ./look { faint, plain, prize, run, strong }
+
+const introduction = "The boxes are sealed, and have no weights yet. A machine asks you which of two is heavier, and you make up the answer. You score a point for each question, so keep it working. Just never contradict yourself."
+
+const cell_width = 12
+
+pub fn show(edit app: App, choice: Level) {
+  ui.column(height: :fill, gap: 1, padding: (3, 1), () => {
+    ui.label("T H E   U N H E L P F U L   O R A C L E", style: prize, align: :center)
+    ui.text(introduction, align: :center)
+    ui.panel("Choose a machine", padding: (1, 1), () => {
+      sizes = Row.all.map(row => "{row.size} boxes ".pad_start(cell_width)).join("")
+      ui.label("".pad_end(16) + "wants".pad_end(15) + sizes, style: faint)
+      for machine in Machine.all {
+        ui.styled_text(machine_line(app, machine, choice), wraps: false)
+      }
+    })
+
+    ui.label("“{choice.machine.motto()}”", style: Style { italic: true }, align: :center)
+  })
+
+  if ui.is_pressed(:up) { app.move_choice(machines: -1) }
+  if ui.is_pressed(:down, help: "machine") { app.move_choice(machines: 1) }
+  if ui.is_pressed(:left) { app.move_choice(rows: -1) }
+  if ui.is_pressed(:right, help: "boxes") { app.move_choice(rows: 1) }
+  if ui.is_pressed(:enter, help: "play") { app.play() }
+}
+
+// Each level has the best score so far, out of the most that's possible.
+fn machine_line(app: App, machine: Machine, choice: Level) -> List<Run> {
+  var runs: List<Run> = [
+    run(machine.title.pad_end(16), if machine == choice.machine { strong } else { plain }),
+    run(machine.goal.title.pad_end(15), faint),
+  ]
+
+  for row in Row.all {
+    level = Level { machine, row }
+    best = app.best.get(level)
+    is_perfect = best == level.cruelest()
+    score = if best is some(points) { "{points}" } else { "-" }
+    cell = "{if is_perfect { "★ " } else { "" }}{score}/{level.cruelest()}"
+    style = Style { ..(if is_perfect { prize } else { plain }), reverse: level == choice }
+    runs.push(
+      run((if level == choice { "[{cell}]" } else { "{cell} " }).pad_start(cell_width), style)
+    )
+  }
+
+  runs
+}
