@@ -4,18 +4,31 @@ import ./app { App }
 import ./game { Game }
 import ./move { Move, Side }
 import ./view/implied
-import ./view/look { faint, name, prize, run, strong }
+import ./view/look { alarm, faint, name, prize, run, strong }
 import ./view/menu
 import ./view/plan
 import ./view/scales
 import ./view/stage
 import ./view/tape
 
+// The size that the screens are laid out for. A larger terminal gets margins.
+const width = 80
+const height = 24
+
 // This runs again after every key, so it changes the state only inside a handler.
 pub fn show(edit app: App) {
-  if app.choice is some(choice) { menu.show(edit app, choice) } else { show_game(edit app) }
-  if ui.is_pressed(:char('q'), help: "quit") { ui.quit() }
-  ui.key_help()
+  ui.with_size((columns, rows) => {
+    margins = (max(columns - width, 0) / 2, max(rows - height, 0) / 2)
+    ui.column(height: :fill, padding: margins, () => {
+      if app.choice is some(choice) { menu.show(edit app, choice) } else { show_game(edit app) }
+      if ui.is_pressed(:char('q'), help: "quit") { ui.quit() }
+      if columns < width or rows < height {
+        ui.label("Enlarge the window to {width}×{height} to see it all.", style: alarm)
+      }
+
+      ui.key_help()
+    })
+  })
 }
 
 fn show_game(edit app: App) {
@@ -62,7 +75,7 @@ fn answer_keys(edit app: App, move: Move) {
   :ask(question, _) = move else return
   for side in Side.all {
     letter = name(question.answer(side).heavier)
-    if ui.is_pressed(if side is :left { :left } else { :right }, help: "{letter}")
+    if ui.is_pressed(if side is :left { :left } else { :right }, help: "choose {letter}")
         or ui.is_pressed(:char(letter))
         or ui.is_pressed(:char(letter.lower_ascii())) {
       app.answer(side)

@@ -1,16 +1,22 @@
 // A Session runs the view with no terminal.
 
+import ./level { Row }
+import ./machine { Machine }
+
 const up = "\x1b[A"
 const down = "\x1b[B"
 const left = "\x1b[D"
 const right = "\x1b[C"
 
+fn render(edit session: ui.Session, edit app: App) -> Text {
+  session.render((edit provider) => with ui.View = edit provider { show(edit app) }).text()
+}
+
 // Returns the text on the screen after the first level is started and these keys are typed.
 fn screen_after(keys: Str) -> Text {
   var app = App.new(), session = ui.Session.new((80, 24))
   session.send_keys("\r" + keys)
-  frame = session.render((edit provider) => with ui.View = edit provider { show(edit app) })
-  frame.text()
+  render(edit session, edit app)
 }
 
 test "an arrow or a box's letter answers, and other letters don't" {
@@ -92,4 +98,37 @@ test "only a finished game sets the best score, and a worse one doesn't lower it
   expect screen_after("bccm").contains("[-/10]")
   expect screen_after("aaaam").contains("[4/10]")
   expect screen_after(right.repeat(10) + "raaaam").contains("[★ 10/10]")
+}
+
+test "nothing is cut off at 80 by 24, in any level" {
+  var app = App.new(), session = ui.Session.new((80, 24))
+  app.move_choice(machines: each(0..Machine.all.size), rows: each(0..Row.all.size))
+  expect not render(edit session, edit app).contains("…")
+
+  // Of any two turns, at least one is accepted.
+  app.play()
+  for turn in 0..2 * app.game.level.cruelest() {
+    session.send_keys(if turn % 2 == 0 { left } else { right })
+
+    // The tape marks its own scrolling with an ellipsis.
+    expect not render(edit session, edit app).replace("\n…", "").contains("…")
+  }
+
+  expect app.game.move() is :announce(_)
+}
+
+test "a window that's too small says so" {
+  var app = App.new(), session = ui.Session.new(each((79, 24), (80, 23)))
+  expect render(edit session, edit app).contains("Enlarge the window")
+}
+
+test "any keys can be pressed on a screen of any size" (columns: u8, rows: u8, choices: List<u8>) {
+  var app = App.new(), session = ui.Session.new((Int(columns), Int(rows)))
+  _ = render(edit session, edit app)
+  for choice in choices.first_items(100) {
+    events = session.active_events()
+    session.send_event(events[choice % events.size])
+    _ = render(edit session, edit app)
+    expect app.game.score() <= app.game.level.cruelest()
+  }
 }

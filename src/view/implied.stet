@@ -31,7 +31,7 @@ pub fn show(game: Game, move: Move) {
         run("follows", deduced),
         run("  "),
         run("◆", prize),
-        run(" could be wanted", faint),
+        run(" the wanted place", faint),
       ],
       wraps: false,
     )

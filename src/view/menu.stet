@@ -25,10 +25,10 @@ pub fn show(edit app: App, choice: Level) {
     ui.label("“{choice.machine.motto()}”", style: Style { italic: true }, align: :center)
   })
 
-  if ui.is_pressed(:up) { app.move_choice(machines: -1) }
-  if ui.is_pressed(:down, help: "machine") { app.move_choice(machines: 1) }
-  if ui.is_pressed(:left) { app.move_choice(rows: -1) }
-  if ui.is_pressed(:right, help: "boxes") { app.move_choice(rows: 1) }
+  if ui.is_pressed(:up, help: "previous") { app.move_choice(machines: -1) }
+  if ui.is_pressed(:down, help: "next") { app.move_choice(machines: 1) }
+  if ui.is_pressed(:left, help: "fewer boxes") { app.move_choice(rows: -1) }
+  if ui.is_pressed(:right, help: "more boxes") { app.move_choice(rows: 1) }
   if ui.is_pressed(:enter, help: "play") { app.play() }
 }
 
