@@ -47,3 +47,16 @@ test "rewinding leaves no trace on the story or the machine" (level: Level, acti
 
   expect fresh.story == game.story and fresh.move() == game.move()
 }
+
+test "against the harder machines, always choosing one side isn't the best play" {
+  level = Level { machine: each(:librarian, :referee, :gambler, :auditor, :detective), row: :long }
+  side = each(Side.all)
+  var game = Game.new(level)
+  while game.move() is :ask(_, _) {
+    game.answer(side) catch Contradiction(_) {
+      game.answer(if side is :left { :right } else { :left })
+    }
+  }
+
+  expect game.score() < level.cruelest()
+}

@@ -28,7 +28,9 @@ pub fn librarian(story: Story) -> Move {
   for at, box in row {
     var from = 0, to = shelf.size
     while from < to {
-      middle = (from + to) / 2
+      // Of two middle boxes it takes the left and the right by turns. Otherwise the heavy half
+      // would never be the smaller, and holding down one key would be the best play.
+      middle = (from + to - at % 2) / 2
       is_heavier = story.said(box, shelf[middle])
         else return ask(box, shelf[middle], step: 2, piles: [
           pile("Shelf", shelf),
