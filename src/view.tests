@@ -1,6 +1,6 @@
 // A Session runs the view with no terminal.
 
-import ./level { Row }
+import ./level { Level, Row }
 import ./machine { Machine }
 
 const up = "\x1b[A"
@@ -130,5 +130,45 @@ test "any keys can be pressed on a screen of any size" (columns: u8, rows: u8, c
     session.send_event(events[choice % events.size])
     _ = render(edit session, edit app)
     expect app.game.score() <= app.game.level.cruelest()
+  }
+}
+
+// This reads the screen as a player would, and judges it by the answers alone.
+test "the weights and the implications on the screen agree with every answer" (
+  level: Level,
+  sides: [Side; 36],
+) {
+  var app = App.new(), session = ui.Session.new((80, 24))
+  app.move_choice(machines: Int(level.machine), rows: Int(level.row))
+  app.play()
+  for side in sides {
+    app.answer(side)
+    if not app.refusal.is_empty() {
+      app.answer(if side is :left { :right } else { :left })
+    }
+  }
+
+  lines = render(edit session, edit app).lines()
+  weights = lines[5].words().filter_map(word => word.to_int())
+  answers = app.game.story.answers
+  expect weights.size == level.row.size
+  expect answers.all(answer => weights[answer.heavier] > weights[answer.lighter])
+
+  for box in app.game.story.row() {
+    line = lines[11 + box].char_list()[44..67]
+    var above = Set.of([box]), below = Set.of([box])
+    for _ in 0..level.row.size {
+      above.extend(
+        answers.filter(answer => above.has(answer.lighter)).map(answer => answer.heavier)
+      )
+      below.extend(
+        answers.filter(answer => below.has(answer.heavier)).map(answer => answer.lighter)
+      )
+    }
+
+    for other in app.game.story.row() {
+      expect line[..12].has(name(other)) == above.has(other)
+      expect line[11..].has(name(other)) == below.has(other)
+    }
   }
 }

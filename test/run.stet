@@ -1,11 +1,13 @@
 // Types into the built program, PROGRAM, on a terminal of its own, and checks what it draws.
-//
-// Keep this to starting, a key or two and quitting. Test whole screens with a ui.Session.
 import exec
 import net
 import settings
 import tasks
 import extra/tui
+
+const up = "\x1b[A"
+const left = "\x1b[D"
+const right = "\x1b[C"
 
 // Plays the program's output on `screen`, which is a terminal emulator, until that shows `text`.
 fn wait_for(terminal: net.Conn, edit screen: tui.Pane, text: Str) {
@@ -29,10 +31,15 @@ fn main() {
   terminal = Exec.stream(child, :input) else panic("it has no terminal")
   var screen = tui.Pane.new(80, 24, 0)
   wait_for(terminal, edit screen, "Choose a machine")
-  terminal.add("\r".bytes)
-  wait_for(terminal, edit screen, "Score 0")
-  terminal.add("b".bytes)
-  wait_for(terminal, edit screen, "Score 1")
+
+  // The longest game there is: the Skeptic with nine boxes, with a refusal and a rewind on the way.
+  terminal.add("{left}\rbca".bytes)
+  wait_for(terminal, edit screen, "C  >  B  >  A")
+  terminal.add(up.bytes)
+  wait_for(terminal, edit screen, "Score 1 of a possible 36")
+  terminal.add(right.repeat(35).bytes)
+  wait_for(terminal, edit screen, "It needed 36 questions.")
+  wait_for(terminal, edit screen, "I  98 kg")
   terminal.add("q".bytes)
 
   // Read to the end, since it can't end while the terminal's buffer is full.
