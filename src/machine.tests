@@ -5,6 +5,7 @@ import ./story { Contradiction }
 
 // The lowest and highest scores of all the games that go on from this story. Each question has to
 // be a new one about the row, and each game has to end with weights that prove the machine right.
+// Only two machines ask what's already implied.
 fn score_range(machine: Machine, story: Story) -> (Int, Int) {
   match machine.next_move(story) {
     :announce(box) => {
@@ -21,6 +22,7 @@ fn score_range(machine: Machine, story: Story) -> (Int, Int) {
     }
     :ask(question, _) => {
       expect question.right < story.size and story.said(question.left, question.right) is none
+      expect machine is :skeptic | :auditor or not story.relates(question.left, question.right)
       var lowest = Int.max_value(), highest = 0
       for side in Side.all {
         var next = story
@@ -71,15 +73,6 @@ test "the Gambler can be made to ask about every pair" {
 test "the Auditor can be made to ask about every pair" {
   set_time_limit(120s)
   expect score_ranges(:auditor) == [(4, 10), (6, 21), (8, 36)]
-}
-
-test "the Detective asks nothing that's implied" (sides: [Side; 19]) {
-  var story = Story.new(9)
-  for side in sides {
-    :ask(question, _) = Machine.detective.next_move(story) else break
-    expect not story.relates(question.left, question.right)
-    story.tell(question.answer(side))
-  }
 }
 
 test "the Detective needs far fewer questions at worst" {
