@@ -18,3 +18,12 @@
 6. I score one point for each question that I answer, and rewinding takes back exactly my last
    answer, with its point.
 7. The score that I'm told to aim for can be reached, and can't be beaten.
+
+## Other rules
+- A refused answer costs nothing, and the same question stands.
+- Every machine remembers what it was told about a pair. Only the Detective works out what follows,
+  and only the Skeptic and the Auditor ask what's already implied. The screen warns of such a question.
+- Rewound answers stay on the tape for replaying until a different answer is given.
+- Only a finished game sets a best score. Best scores last until the program ends, as nothing is saved.
+- Leaving the menu on the same level resumes an unfinished game. Choosing another level drops it.
+- In a window smaller than 80 by 24 the game still plays, and says that some of it is cut off.
