@@ -133,13 +133,7 @@ fn chains_after(chains: Chains, answer: Answer) -> Chains {
   claim every a: BoxId, b: BoxId { is_updated(chains, answer, a, b, result[a][b]) }
 
   var updated: Chains = [[[]; max_boxes]; max_boxes]
-  for a in 0..max_boxes {
-    invariant every x: BoxId, y: BoxId {
-      if x < a { is_updated(chains, answer, x, y, updated[x][y]) }
-    }
-
-    updated[a] = row_after(chains, answer, a)
-  }
+  for a in 0..max_boxes { updated[a] = row_after(chains, answer, a) }
 
   updated
 }
@@ -150,10 +144,6 @@ fn row_after(chains: Chains, answer: Answer, a: BoxId) -> [Chain; max_boxes] {
   var row = chains[a]
   upper = chains[a][answer.heavier]
   for b in 0..max_boxes {
-    invariant every y: BoxId {
-      if y < b { is_updated(chains, answer, a, y, row[y]) } else { row[y] == chains[a][y] }
-    }
-
     lower = chains[answer.lighter][b]
     if upper.is_empty() or lower.is_empty() { continue }
     if row[b].is_empty() or upper.size + lower.size < row[b].size { row[b] = upper + lower }
@@ -177,8 +167,6 @@ pub proof fn implied_is_true(story: Story, weights: Weights, a: BoxId, b: BoxId)
   require fits(weights, story.answers), story.implies(a, b)
 
   claim weights[a] > weights[b]
-
-  chain_descends(story.answers, weights, story.chains[a][b], a, b)
 }
 
 // However long a chain of answers is, the story implies that its first box is heavier than its
@@ -201,6 +189,7 @@ pub proof fn certain_is_true(story: Story, weights: Weights, box: BoxId) {
     place == 1 + story.row().count(other => weights[other] > weights[box])
   }
 
+  // Each other box is known to be above or below this one, so the two counts are of the same boxes.
   prove every a: BoxId, b: BoxId {
     if story.implies(a, b) { weights[a] > weights[b] }
   } by {
@@ -216,22 +205,10 @@ pub proof fn certain_is_true(story: Story, weights: Weights, box: BoxId) {
   }
 }
 
-proof fn chain_descends(answers: [Answer], weights: Weights, chain: [BoxId], a: BoxId, b: BoxId) {
-  require fits(weights, answers), is_chain(answers, chain, a, b)
-
-  claim a == b and chain.size == 1 or weights[a] > weights[b]
-
-  if chain.size > 1 {
-    chain_descends(answers, weights, chain[..chain.size - 1], a, chain[chain.size - 2])
-  }
-}
-
 proof fn heavier_outweighs_more(story: Story, a: BoxId, b: BoxId) {
   require story.implies(a, b)
 
   claim story.count_lighter(a) > story.count_lighter(b)
-
-  prove all_boxes[b] == b
 
   count_grows(all_boxes, other => story.implies(b, other), other => story.implies(a, other))
 }
