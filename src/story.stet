@@ -1,5 +1,4 @@
 // The player's story: the answers that she has given, and all that follows from them.
-import arrays
 
 pub const max_boxes = 9
 
@@ -125,7 +124,10 @@ pub fn Story.weights(self) -> Weights {
   }
 
   // The last digit breaks ties.
-  arrays.filled_by(box => 10 * (1 + @count_lighter(box)) + box)
+  var weights: Weights = [0; max_boxes]
+  for box in 0..max_boxes { weights[box] = 10 * (1 + @count_lighter(box)) + box }
+
+  weights
 }
 
 // Joins each chain that ends at the answer's heavier box to each that starts at its lighter one.
