@@ -1,3 +1,5 @@
+import ./testing/model { distance }
+
 fn story_of(pairs: [(BoxId, BoxId)]) -> Story {
   var story = Story.new(max_boxes)
   for (heavier, lighter) in pairs { story.tell(Answer { heavier, lighter }) }
@@ -20,17 +22,6 @@ test "a chain through every box is found, though it was told in pieces" {
 test "a refusal takes a shortcut if there is one" {
   var story = story_of([(0, 1), (1, 2), (2, 3), (3, 4), (1, 3)])
   expect story.tell(Answer { heavier: 4, lighter: 0 }) fails Contradiction { chain: [0, 1, 3, 4] }
-}
-
-// A plain model: the fewest answers that lead down from one box to another.
-fn distance(answers: [Answer], from: BoxId, to: BoxId) -> Int? {
-  var reached: List<BoxId> = [from]
-  for steps in 0..max_boxes {
-    if reached.has(to) { return steps }
-    reached = answers.filter(answer => reached.has(answer.heavier)).map(answer => answer.lighter)
-  }
-
-  none
 }
 
 test "refusals and implications match a plain search" (attempts: List<Answer>) {

@@ -1,0 +1,138 @@
+// A player who knows the game only by its keys and its screen. She keeps her own record of what she
+// has said, so that tests can judge the screen by that, and not by the game's state.
+import random
+import extra/term_ui as ui
+import extra/tui { Frame, Style }
+import ../app { App }
+import ../level { Level }
+import ../move { Question, Side }
+import ../story { Answer, BoxId }
+import ../view
+import ./model
+
+const up = "\x1b[A"
+const down = "\x1b[B"
+const left = "\x1b[D"
+const right = "\x1b[C"
+
+pub const letters = "ABCDEFGHI"
+
+pub fn letter(box: BoxId) -> Str { letters[box..box + 1] }
+
+pub fn box_named(name: Str) -> BoxId {
+  BoxId(letters.find_bytes(name) else panic("no box is named {name}"))
+}
+
+// Some cells of one row of the screen.
+pub data Line { chars: List<Char>, styles: List<Style> }
+
+pub fn Line.text(self) -> Text {
+  var text = ""
+  for char in @chars { text.push_char(char) }
+  text
+}
+
+pub fn Line.part(self, from: Int, to: Int) -> Line {
+  Line { chars: @chars[from..to], styles: @styles[from..to] }
+}
+
+// The style that this text begins in.
+pub fn Line.style_of(self, wanted: Str) -> Style {
+  text = @text()
+  at = text.find_bytes(wanted) else panic("{wanted} isn't in {text}")
+  @styles[text[..at].char_count()]
+}
+
+pub fn lines_of(frame: Frame) -> List<Line> {
+  frame.runs().map(runs => {
+    var line = Line { chars: [], styles: [] }
+    for run in runs {
+      line.chars.extend(run.text.char_list())
+      line.styles.grow_to(line.chars.size, run.style)
+    }
+
+    line.chars.grow_to(frame.columns, ' ')
+    line.styles.grow_to(frame.columns, Style {})
+    line
+  })
+}
+
+pub type Player {
+  app: App,
+  session: ui.Session,
+  pub readonly level: Level,
+  pub readonly screen: List<Line> = [],
+  pub readonly answers: List<Answer> = [],
+}
+
+// Chooses the level from the menu, and starts it.
+pub fn Player.new(level: Level) -> Player {
+  var player = Player { app: App.new(), session: ui.Session.new((80, 24)), level }
+  player.press(down.repeat(Int(level.machine)) + right.repeat(Int(level.row)) + "\r")
+  player
+}
+
+fn Player.press(edit self, keys: Str) {
+  @session.send_keys(keys)
+  edit app = @app
+  frame = @session.render((edit provider) => with ui.View = edit provider { view.show(edit app) })
+  @screen = lines_of(frame)
+}
+
+// The question on the screen, or none if the machine has finished.
+pub fn Player.question(self) -> Question? {
+  speech = @screen[1].text()
+  names = try speech.trim().strip_prefix("“Which is heavier, ")
+  [first, "or", second] = names.trim_suffix("?”").words().list() else panic("it asks {names}")
+  Question { left: box_named(first), right: box_named(second) }
+}
+
+// Presses this side's arrow. Returns whether the game ought to accept that answer.
+fn Player.choose(edit self, side: Side) -> Bool {
+  question = @question()
+  @press(if side is :left { left } else { right })
+  Question { left: a, right: b } = question else return false
+  answer = if side is :left {
+    Answer { heavier: a, lighter: b }
+  } else {
+    Answer { heavier: b, lighter: a }
+  }
+
+  if model.follows(@answers, answer.lighter, answer.heavier) { return false }
+  @answers.push(answer)
+  true
+}
+
+fn Player.rewind(edit self) {
+  @press(up)
+  _ = @answers.pop()
+}
+
+// Plays every game that goes on from here, by trying both answers and rewinding. It checks the
+// screen after each key.
+pub fn Player.explore(edit self, check: fn(Player)) {
+  check(self)
+  if @question() is none { return }
+  for side in Side.all {
+    if @choose(side) {
+      @explore(check)
+      @rewind()
+    }
+
+    check(self)
+  }
+}
+
+// Plays at random until the machine has finished, and checks the screen after each key.
+pub fn Player.wander(edit self, seed: u64, check: fn(Player)) {
+  var rng = random.new(seed)
+  check(self)
+  while @question() is not none {
+    match rng.below(8) {
+      0 => @rewind()
+      else => _ = @choose(Side.all[rng.below(2)])
+    }
+
+    check(self)
+  }
+}
