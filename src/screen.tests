@@ -2,6 +2,7 @@
 // answers.
 import ./level { Level }
 import ./machine { Machine }
+import ./story { Answer }
 import ./testing/model
 import ./testing/player { Line, Player, letter }
 
@@ -17,7 +18,40 @@ test "the screen is true throughout a game of any level" (level: Level, seed: u6
   player.wander(seed, expect_true_screen)
 }
 
-fn expect_true_screen(player: Player) { expect_true_implications(player) }
+fn expect_true_screen(player: Player) {
+  expect_true_score(player)
+  expect_true_advice(player)
+  expect_true_implications(player)
+  expect_true_tape(player)
+}
+
+fn expect_true_score(player: Player) {
+  best = if player.best is some(points) { ", best {points}" } else { "" }
+  score = " Score {player.answers.size} of a possible {player.level.cruelest()}{best}"
+  expect player.screen[0].text().ends_with(score)
+}
+
+// The three rows between the boxes and the panes.
+fn message(player: Player) -> List<Text> { player.screen[6..9].map(line => "{line.text().trim()}") }
+
+fn expect_true_advice(player: Player) {
+  question = player.question() else return
+  if player.refused is not none { return }
+
+  is_settled = model.follows(player.answers, question.left, question.right)
+    or model.follows(player.answers, question.right, question.left)
+  advice = if is_settled {
+    "Your answers already settle this one. Don't contradict yourself!"
+  } else if player.rewound.first() is some(before) {
+    "Last time you chose {letter(before.heavier)}. Would {letter(before.lighter)} be crueler?"
+  } else if player.answers.last() is some(last) {
+    "You said that {letter(last.heavier)} is heavier than {letter(last.lighter)}."
+  } else {
+    "The boxes have no weights yet. Say whatever keeps the machine asking."
+  }
+
+  expect message(player) == ["", advice, ""]
+}
 
 // The rows inside the pane on the right.
 fn right_pane(player: Player) -> List<Line> { player.screen[10..21].map(line => line.part(44, 78)) }
@@ -62,3 +96,21 @@ fn expect_true_implications(player: Player) {
 
   expect pane[1 + row.size..10].all(line => line.text().is_blank())
 }
+
+// The tape has room for eight answers, which have to include the last and the next to replay.
+fn expect_true_tape(player: Player) {
+  score = player.answers.size
+  all = player.answers + player.rewound
+  tape = player.screen[22]
+  numbers = tape.text().split('#').filter_map(entry => entry.cut(' ').0.to_int())
+  expect numbers.size == min(all.size, 8)
+  expect score == 0 or numbers.has(score)
+  expect player.rewound.is_empty() or numbers.has(score + 1)
+  for at, number in numbers {
+    entry = tape_entry(all[number - 1])
+    expect number == numbers[0] + at and tape.text().contains("#{number} {entry}")
+    expect tape.style_of(entry).strike == (number > score)
+  }
+}
+
+fn tape_entry(answer: Answer) -> Text { "{letter(answer.heavier)}>{letter(answer.lighter)}" }

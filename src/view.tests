@@ -34,6 +34,16 @@ test "a contradiction is refused with its chain, until the next answer" {
   expect screen_after("bccdddeae") == screen_after("bccdddee")
 }
 
+test "a question that's already settled has a warning, whichever box is the heavier" {
+  warning = "Your answers already settle this one."
+  expect screen_after("bc").contains("A or C?") and screen_after("bc").contains(warning)
+  expect not screen_after("b").contains(warning)
+
+  // The Auditor is told that B > A > C.
+  audit = screen_after("m" + up + up + "\rbaaa")
+  expect audit.contains("B or C?") and audit.contains(warning)
+}
+
 test "the machine names its box, and the score is judged" {
   expect screen_after("aaaa").contains("A is the heaviest.")
   expect screen_after("aaaa")

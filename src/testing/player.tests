@@ -57,12 +57,17 @@ pub fn lines_of(frame: Frame) -> List<Line> {
   })
 }
 
+// `rewound` has the answers that she took back, in the order that she gave them. `refused` is the
+// answer that her last key tried, if it contradicted the others.
 pub type Player {
   app: App,
   session: ui.Session,
   pub readonly level: Level,
   pub readonly screen: List<Line> = [],
   pub readonly answers: List<Answer> = [],
+  pub readonly rewound: List<Answer> = [],
+  pub readonly refused: Answer? = none,
+  pub readonly best: Int? = none,
 }
 
 // Chooses the level from the menu, and starts it.
@@ -89,23 +94,46 @@ pub fn Player.question(self) -> Question? {
 
 // Presses this side's arrow. Returns whether the game ought to accept that answer.
 fn Player.choose(edit self, side: Side) -> Bool {
-  question = @question()
-  @press(if side is :left { left } else { right })
-  Question { left: a, right: b } = question else return false
-  answer = if side is :left {
-    Answer { heavier: a, lighter: b }
-  } else {
-    Answer { heavier: b, lighter: a }
+  question = @question() else panic("the machine has finished")
+  answer = match side {
+    :left => Answer { heavier: question.left, lighter: question.right }
+    :right => Answer { heavier: question.right, lighter: question.left }
   }
 
-  if model.follows(@answers, answer.lighter, answer.heavier) { return false }
-  @answers.push(answer)
+  @press(if side is :left { left } else { right })
+  if model.follows(@answers, answer.lighter, answer.heavier) {
+    @refused = answer
+    return false
+  }
+
+  @note(answer)
   true
+}
+
+fn Player.note(edit self, answer: Answer) {
+  @answers.push(answer)
+  if @rewound.first() == answer { _ = @rewound.remove(0) } else { @rewound.clear() }
+  @refused = none
+  if @question() is none { @best = max(@best else 0, @answers.size) }
 }
 
 fn Player.rewind(edit self) {
   @press(up)
-  _ = @answers.pop()
+  last = @answers.pop() else return
+  @rewound.insert(0, last)
+  @refused = none
+}
+
+fn Player.restart(edit self) {
+  @press("r")
+  @rewound = @answers + @rewound
+  @answers.clear()
+  @refused = none
+}
+
+fn Player.replay(edit self) {
+  @press(down)
+  if @rewound.first() is some(answer) { @note(answer) }
 }
 
 // Plays every game that goes on from here, by trying both answers and rewinding. It checks the
@@ -123,13 +151,16 @@ pub fn Player.explore(edit self, check: fn(Player)) {
   }
 }
 
-// Plays at random until the machine has finished, and checks the screen after each key.
+// Answers, rewinds and replays at random until the machine has finished. It checks the screen after
+// each key.
 pub fn Player.wander(edit self, seed: u64, check: fn(Player)) {
   var rng = random.new(seed)
   check(self)
   while @question() is not none {
-    match rng.below(8) {
-      0 => @rewind()
+    match rng.below(50) {
+      0 => @restart()
+      1..=8 => @rewind()
+      9..=20 => @replay()
       else => _ = @choose(Side.all[rng.below(2)])
     }
 
