@@ -5,6 +5,8 @@ import ./machine { Machine }
 import ./story { Answer }
 import ./testing/model
 import ./testing/player { Line, Player, letter }
+import ./testing/refusal { read_refusal }
+import ./view/look { alarm }
 
 test "the screen is true throughout every game with five boxes" {
   set_time_limit(120s)
@@ -20,6 +22,7 @@ test "the screen is true throughout a game of any level" (level: Level, seed: u6
 
 fn expect_true_screen(player: Player) {
   expect_true_score(player)
+  expect_true_refusal(player)
   expect_true_advice(player)
   expect_true_implications(player)
   expect_true_tape(player)
@@ -33,6 +36,15 @@ fn expect_true_score(player: Player) {
 
 // The three rows between the boxes and the panes.
 fn message(player: Player) -> List<Text> { player.screen[6..9].map(line => "{line.text().trim()}") }
+
+fn expect_true_refusal(player: Player) {
+  if player.refused is some(answer) {
+    chain = read_refusal(player.screen, player.answers, answer)
+    expect model.distance(player.answers, answer.lighter, answer.heavier) == chain.size - 1
+  } else {
+    expect not player.screen.any(line => line.styles.has(alarm))
+  }
+}
 
 fn expect_true_advice(player: Player) {
   question = player.question() else return

@@ -2,7 +2,7 @@
 // has said, so that tests can judge the screen by that, and not by the game's state.
 import random
 import extra/term_ui as ui
-import extra/tui { Frame, Style }
+import extra/tui { Style }
 import ../app { App }
 import ../level { Level }
 import ../move { Question, Side }
@@ -43,7 +43,8 @@ pub fn Line.style_of(self, wanted: Str) -> Style {
   @styles[text[..at].char_count()]
 }
 
-pub fn lines_of(frame: Frame) -> List<Line> {
+pub fn draw(edit session: ui.Session, edit app: App) -> List<Line> {
+  frame = session.render((edit provider) => with ui.View = edit provider { view.show(edit app) })
   frame.runs().map(runs => {
     var line = Line { chars: [], styles: [] }
     for run in runs {
@@ -79,9 +80,7 @@ pub fn Player.new(level: Level) -> Player {
 
 fn Player.press(edit self, keys: Str) {
   @session.send_keys(keys)
-  edit app = @app
-  frame = @session.render((edit provider) => with ui.View = edit provider { view.show(edit app) })
-  @screen = lines_of(frame)
+  @screen = draw(edit @session, edit @app)
 }
 
 // The question on the screen, or none if the machine has finished.

@@ -1,0 +1,20 @@
+import extra/term_ui as ui
+import ./story { Answer, BoxId }
+import ./testing/player { draw }
+import ./testing/refusal { read_refusal }
+
+// No game of today's levels is refused with more than three boxes, since there's always a shortcut.
+// So this puts the long way round in its place. It's here because only this module can set one.
+test "a refusal's chain is drawn in full, however long it is" {
+  champion = BoxId(each(2..9))
+
+  // Each box beats the one before it, and the Skeptic then asks the new champion about A.
+  var game = Game.new(Level { machine: :skeptic, row: :long })
+  while game.story.said(champion, champion - 1) is none { game.answer(:right) }
+  expect game.move() is :ask(question, _) and question.left == 0 and question.right == champion
+
+  chain = game.story.row()[..champion + 1].reversed()
+  var app = App { game, refusal: chain, choice: none }, session = ui.Session.new((80, 24))
+  screen = draw(edit session, edit app)
+  expect read_refusal(screen, game.story.answers, Answer { heavier: 0, lighter: champion }) == chain
+}
