@@ -2,6 +2,7 @@
 import ./level { Level, Row }
 import ./move { Side }
 import ./story { Contradiction }
+import ./testing/plans { Position, expect_true_progress }
 
 // The lowest and highest scores of all the games that go on from this story. Each question has to
 // be a new one about the row, and each game has to end with weights that prove the machine right.
@@ -78,4 +79,21 @@ test "the Auditor can be made to ask about every pair" {
 test "the Detective needs far fewer questions at worst" {
   set_time_limit(120s)
   expect score_ranges(:detective) == [(5, 7), (9, 12), (12, 19)]
+}
+
+fn expect_true_plans(level: Level, story: Story) {
+  :ask(question, progress) = level.machine.next_move(story) else return
+  expect_true_progress(Position { level, answers: story.answers, question }, progress)
+  for side in Side.all {
+    var next = story
+    next.tell(question.answer(side)) catch Contradiction(_) { continue }
+    expect_true_plans(level, next)
+  }
+}
+
+// Every game of nine boxes would take too long, so screen.tests plays those at random.
+test "each machine follows its plan, and its step and piles are true" {
+  set_time_limit(120s)
+  level = Level { machine: each(Machine.all), row: each(:short, :medium) }
+  expect_true_plans(level, Story.new(level.row.size))
 }
