@@ -2,9 +2,11 @@
 // answers.
 import ./level { Level }
 import ./machine { Machine }
+import ./move { Pile, Progress, pile }
 import ./story { Answer }
 import ./testing/model
-import ./testing/player { Line, Player, letter }
+import ./testing/plans { Position, expect_true_progress }
+import ./testing/player { Line, Player, box_named, letter }
 import ./testing/refusal { read_refusal }
 import ./view/look { alarm }
 
@@ -24,6 +26,7 @@ fn expect_true_screen(player: Player) {
   expect_true_score(player)
   expect_true_refusal(player)
   expect_true_advice(player)
+  expect_true_plan(player)
   expect_true_implications(player)
   expect_true_tape(player)
 }
@@ -65,8 +68,37 @@ fn expect_true_advice(player: Player) {
   expect message(player) == ["", advice, ""]
 }
 
-// The rows inside the pane on the right.
+// The rows inside each pane.
+fn left_pane(player: Player) -> List<Line> { player.screen[10..21].map(line => line.part(2, 40)) }
+
 fn right_pane(player: Player) -> List<Line> { player.screen[10..21].map(line => line.part(44, 78)) }
+
+fn expect_true_plan(player: Player) {
+  question = player.question() else return
+
+  // A step begins with its number or the mark, and may wrap. A pile begins with its label.
+  var marks = List<Char>(), steps = List<Text>(), piles = List<Pile>()
+  for line in left_pane(player) {
+    words = line.part(2, 38).text()
+    match line.chars[0] {
+      '1'..='3' | '▶' => {
+        marks.push(line.chars[0])
+        steps.push(words.trim())
+      }
+      ' ' => if not words.is_blank() { steps[steps.size - 1].add(" {words.trim()}") }
+      else => {
+        boxes = line.part(11, 38).text().words().map(name => box_named(name))
+        piles.push(pile(line.part(0, 11).text().trim(), boxes))
+      }
+    }
+  }
+
+  expect steps.join("\n") == player.level.machine.plan().join("\n")
+    and marks.count(mark => mark == '▶') == 1
+  step = 1 + (marks.find('▶') else panic("one step is marked"))
+  position = Position { level: player.level, answers: player.answers, question }
+  expect_true_progress(position, Progress { step, piles })
+}
 
 // The place that the machine is after, where 1 is the heaviest.
 fn wanted_place(level: Level) -> Int {

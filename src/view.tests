@@ -77,6 +77,17 @@ test "the plan pane marks the current step, and shows the machine's piles" {
   expect screen.contains("Must face   B D E ")
 }
 
+test "the mark moves through the Judge's and the Referee's plans" {
+  judge = "m" + down + down + "\r"
+  expect screen_after(judge).contains("▶ Award gold and silver")
+  expect screen_after(judge + "a").contains("▶ Weigh the next box against silver")
+  expect screen_after(judge + "ac").contains("▶ If it wins, weigh it against gold")
+
+  referee = "m" + down.repeat(3) + "\r"
+  expect screen_after(referee + "bda").contains("▶ Hold a knockout")
+  expect screen_after(referee + "bdaa").contains("▶ Play off the boxes")
+}
+
 test "the other pane shows what was said, what follows, and the places that are left" {
   screen = screen_after("bc")
   expect screen.contains("      BC > A             ··━━━ ")
