@@ -29,12 +29,27 @@ fn expect_true_screen(player: Player) {
   expect_true_plan(player)
   expect_true_implications(player)
   expect_true_tape(player)
+  expect_true_question(player)
+  expect_true_ending(player)
 }
 
 fn expect_true_score(player: Player) {
   best = if player.best is some(points) { ", best {points}" } else { "" }
   score = " Score {player.answers.size} of a possible {player.level.cruelest()}{best}"
   expect player.screen[0].text().ends_with(score)
+}
+
+// Each arrow is under the box that its key chooses, and no weight is given away.
+fn expect_true_question(player: Player) {
+  question = player.question() else return
+  (names, arrows) = (player.screen[3].chars, player.screen[5].chars)
+  for (arrow, box) in [('←', question.left), ('→', question.right)] {
+    expect "{names[arrows.find(arrow) else panic("an arrow is missing")]}" == letter(box)
+  }
+
+  help = "left choose {letter(question.left)}  right choose {letter(question.right)} "
+  expect player.screen[23].text().starts_with(help)
+  expect not player.screen.any(line => line.text().contains("kg"))
 }
 
 // The three rows between the boxes and the panes.
@@ -158,3 +173,46 @@ fn expect_true_tape(player: Player) {
 }
 
 fn tape_entry(answer: Answer) -> Text { "{letter(answer.heavier)}>{letter(answer.lighter)}" }
+
+fn expect_true_ending(player: Player) {
+  if player.question() is not none { return }
+
+  (answers, level) = (player.answers, player.level)
+  (name, goal) = player.screen[1].text().trim().trim_prefix("“At last! ").cut(' ')
+  expect goal == match wanted_place(level) {
+    1 => "is the heaviest.”"
+    2 => "is the runner-up.”"
+    else => "is the middle one.”"
+  }
+
+  expect model.possible_places(answers, level.row.size)[box_named(name)] == [wanted_place(level)]
+
+  shortfall = level.cruelest() - answers.size
+  verdict = if shortfall == 0 {
+    "★ Nobody could be less helpful."
+  } else {
+    "Crueler answers would cost it {shortfall} more."
+  }
+
+  expect shortfall >= 0
+    and message(player) == ["", "It needed {answers.size} questions. {verdict}", ""]
+  expect_true_weights(player)
+}
+
+fn expect_true_weights(player: Player) {
+  row = model.row(player.level.row.size)
+  weights = row.map(box => {
+    column = player.screen[3].chars.find(Char(letter(box)[0])) else panic("a box is missing")
+    label = player.screen[5].part(column - 2, column + 3).text()
+    label.trim_suffix(" kg").to_int() else panic("{label} isn't a weight")
+  })
+
+  expect player.answers.all(answer => weights[answer.heavier] > weights[answer.lighter])
+  expect Set.of(weights).size == row.size and weights.all(weight => weight > 0)
+
+  // The pane has the same weights, heaviest first, and no bar is longer than the one above it.
+  lines = left_pane(player).map(line => line.text()).filter(text => not text.is_blank())
+  expect lines.map(text => "{text.cut_text("■").0.trim()}")
+    == row.sorted_by(box => -weights[box]).map(box => "{letter(box)}  {weights[box]} kg")
+  expect lines.map(text => text.count("■")).reversed().is_sorted()
+}
