@@ -20,12 +20,13 @@ pub fn show(edit app: App) {
   ui.with_size((columns, rows) => {
     margins = (max(columns - width, 0) / 2, max(rows - height, 0) / 2)
     ui.column(height: :fill, padding: margins, () => {
-      if app.choice is some(choice) { menu.show(edit app, choice) } else { show_game(edit app) }
-      if ui.is_pressed(:char('q'), help: "quit") { ui.quit() }
+      // This comes first, since a short window loses what's at the bottom.
       if columns < width or rows < height {
         ui.label("Enlarge the window to {width}×{height} to see it all.", style: alarm)
       }
 
+      if app.choice is some(choice) { menu.show(edit app, choice) } else { show_game(edit app) }
+      if ui.is_pressed(:char('q'), help: "quit") { ui.quit() }
       ui.key_help()
     })
   })

@@ -139,8 +139,26 @@ test "nothing is cut off at 80 by 24, in any level" {
 }
 
 test "a window that's too small says so" {
-  var app = App.new(), session = ui.Session.new(each((79, 24), (80, 23)))
+  size = each((79, 24), (80, 23), (80, 12), (80, 5), (80, 1), (20, 14), (200, 8), (20, 60))
+  var app = App.new(), session = ui.Session.new(size)
   expect render(edit session, edit app).contains("Enlarge the window")
+
+  // The game still plays, and still says so.
+  for key in ["\r", "a", "a", "a", "a"] {
+    session.send_keys(key)
+    expect render(edit session, edit app).contains("Enlarge the window")
+  }
+
+  expect app.game.move() == :announce(0)
+}
+
+test "a window that's large enough has the same screen, with margins" {
+  var app = App.new(), session = ui.Session.new((100, 30))
+  session.send_keys("\rbca")
+  lines =
+    render(edit session, edit app).lines()[3..27].map(line => "{line.trim_prefix(" ".repeat(10))}")
+  expect lines.join("\n") == screen_after("bca").trim_end()
+  expect not screen_after("bca").contains("Enlarge")
 }
 
 test "any keys can be pressed on a screen of any size" (columns: u8, rows: u8, choices: List<u8>) {
