@@ -121,6 +121,36 @@ test "only a finished game sets the best score, and a worse one doesn't lower it
   expect screen_after(right.repeat(10) + "raaaam").contains("[★ 10/10]")
 }
 
+test "choosing another level drops the game, along with its tape and its refusal" {
+  (away, back) = each((down, up), (right, left))
+  played = each("bca", "bc" + up)
+  expect screen_after("{played}m{away}\rm{back}\r") == screen_after("")
+}
+
+test "a level's best score is its own" {
+  menu = screen_after("aaaam{right}\raaaaaam{down}")
+  expect menu.contains("The Skeptic     the heaviest          4/10        6/21        -/36 ")
+  expect menu.contains("The Librarian   the heaviest           -/8       [-/14]       -/21 ")
+  expect not menu.contains("★")
+  expect screen_after("aaaam{right}\r").contains("Score 0 of a possible 21\n")
+}
+
+test "the menu gives each level's top score" {
+  level = Level { machine: each(Machine.all), row: each(Row.all) }
+  menu = screen_after("m" + down.repeat(Int(level.machine)) + right.repeat(Int(level.row)))
+  line = menu.lines().first_where(line => line.contains("[")) else panic("nothing is selected")
+  expect line.contains(level.machine.title) and line.contains("[-/{level.cruelest()}]")
+}
+
+test "Esc opens the menu on the level that's being played, where a game's keys do nothing" {
+  var app = App.new(), session = ui.Session.new((80, 24))
+  session.send_keys(down + "\ra")
+  session.send_event(:key(:escape, :plain))
+  session.send_keys("abcr\x7f")
+  expect render(edit session, edit app).contains("[-/8]")
+  expect app.game.score() == 1
+}
+
 test "nothing is cut off at 80 by 24, in any level" {
   var app = App.new(), session = ui.Session.new((80, 24))
   app.move_choice(machines: each(0..Machine.all.size), rows: each(0..Row.all.size))
