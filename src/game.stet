@@ -1,7 +1,7 @@
 // One game: the machine asks, and the player answers, rewinds and replays.
 import ./level { Level }
 import ./move { Move, Side }
-import ./story { Answer, Contradiction, Story, is_chain }
+import ./story { Answer, Contradiction, Story, Weights, certain_is_true, fits, is_chain }
 
 // `earlier` has the story as it was before each answer. `undone` has the answers that were rewound,
 // with the next one to replay at its end.
@@ -11,11 +11,14 @@ pub type Game {
   earlier: List<Story> = [],
   pub readonly undone: List<Answer> = [],
 }
+  claim @story.size == @level.row.size and every story in @earlier { story.size == @story.size }
   claim @earlier.size == @story.answers.size
   claim every count, story in @earlier { story.answers == @story.answers[..count] }
+  claim every method { @level == old @level }
 
 pub fn Game.new(level: Level) -> Game {
   claim result.score() == 0
+  claim result.level == level and result.story.answers.is_empty() and result.undone.is_empty()
 
   Game { level, story: Story.new(level.row.size) }
 }
@@ -74,4 +77,25 @@ pub fn Game.replay(edit self) {
   @answer(if answer.heavier < answer.lighter { :left } else { :right }) catch _ {
     panic("the same story accepted this answer before")
   }
+}
+
+// The box that the machine names is the one that it's after, whatever weights fit the answers. This
+// says what each goal means without `Goal.place`, which the machine's own check uses.
+pub proof fn named_box_is_right(game: Game, weights: Weights) {
+  require fits(weights, game.story.answers)
+
+  claim if game.move() returns :announce(box) {
+    row = game.story.row()
+    heavier = row.count(other => weights[other] > weights[box])
+    lighter = row.count(other => weights[other] < weights[box])
+    box < game.level.row.size
+      and heavier + lighter == row.size - 1
+      and match game.level.machine.goal {
+        :heaviest => heavier == 0
+        :runner_up => heavier == 1
+        :middle => heavier == lighter
+      }
+  }
+
+  if game.move() returns :announce(box) { certain_is_true(game.story, weights, box) }
 }

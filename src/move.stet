@@ -10,6 +10,9 @@ pub type Side = left | right
 
 // The answer that the box on this side is the heavier.
 pub fn Question.answer(self, side: Side) -> Answer {
+  claim (result.heavier == @left and result.lighter == @right) == (side is :left)
+  claim (result.heavier == @right and result.lighter == @left) == (side is :right)
+
   match side {
     :left => Answer { heavier: @left, lighter: @right }
     :right => Answer { heavier: @right, lighter: @left }

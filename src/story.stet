@@ -20,6 +20,8 @@ pub type Chain = List<BoxId>
 type Chains = [[Chain; max_boxes]; max_boxes]
 
 pub type Story { pub readonly size: RowSize, pub readonly answers: List<Answer>, chains: Chains }
+  // Every answer is about boxes of this row.
+  claim every answer in @answers { answer.heavier < @size and answer.lighter < @size }
   // Nothing is made up: each chain consists of answers that were given.
   claim every a: BoxId, b: BoxId {
     if leads(@chains, a, b) { is_chain(@answers, @chains[a][b], a, b) }
@@ -61,7 +63,11 @@ pub fn Story.new(size: RowSize) -> Story {
 }
 
 // The boxes in this story's row, from the left.
-pub fn Story.row(self) -> List<BoxId> { all_boxes[..@size] }
+pub fn Story.row(self) -> List<BoxId> {
+  claim result.size == @size and every at, box in result { box == at }
+
+  all_boxes[..@size]
+}
 
 // Whether she said that a is heavier than b, or none if she wasn't asked about that very pair.
 pub fn Story.said(self, a: BoxId, b: BoxId) -> Bool? {
@@ -93,6 +99,7 @@ pub fn Story.count_lighter(self, box: BoxId) -> Int {
 // Adds an answer, unless the earlier ones imply the opposite.
 pub fn Story.tell(edit self, answer: Answer) {
   require answer.heavier != answer.lighter
+  require answer.heavier < @size and answer.lighter < @size
 
   claim fails == (old self).implies(answer.lighter, answer.heavier)
   claim if fails Contradiction { chain } {
@@ -188,7 +195,9 @@ pub proof fn certain_is_true(story: Story, weights: Weights, box: BoxId) {
   require fits(weights, story.answers)
 
   claim if story.certain_place(box) is some(place) {
-    place == 1 + story.row().count(other => weights[other] > weights[box])
+    box < story.size
+      and place == 1 + story.row().count(other => weights[other] > weights[box])
+      and place == story.size - story.row().count(other => weights[other] < weights[box])
   }
 
   // Each other box is known to be above or below this one, so the two counts are of the same boxes.
@@ -204,6 +213,13 @@ pub proof fn certain_is_true(story: Story, weights: Weights, box: BoxId) {
       other => story.implies(other, box),
       other => weights[other] > weights[box],
     )
+    prove story.relates(box, 0) or story.relates(box, 1)
+    prove box < story.size by {
+      if story.implies(box, 0) { implied_is_in_row(story, box, 0) }
+      if story.implies(0, box) { implied_is_in_row(story, 0, box) }
+    }
+
+    splits_in_three(story.row(), weights, box)
   }
 }
 
@@ -227,4 +243,27 @@ proof fn count_grows(boxes: [BoxId], narrow: fn(BoxId) -> Bool, wide: fn(BoxId) 
   }
 
   if boxes.size > 0 { count_grows(boxes[..boxes.size - 1], narrow, wide) }
+}
+
+proof fn implied_is_in_row(story: Story, a: BoxId, b: BoxId) {
+  require story.implies(a, b)
+
+  claim a < story.size and b < story.size
+
+  chain = story.chains[a][b]
+  prove story.answers.has(Answer { heavier: chain[0], lighter: chain[1] })
+  prove story.answers.has(Answer { heavier: chain[chain.size - 2], lighter: chain[chain.size - 1] })
+}
+
+// If no other box weighs the same as this one, each of them is either heavier or lighter.
+proof fn splits_in_three(row: [BoxId], weights: Weights, box: BoxId) {
+  require every at, other in row {
+    other == at and (other == box or weights[other] != weights[box])
+  }
+
+  claim row.count(other => weights[other] > weights[box])
+      + row.count(other => weights[other] < weights[box])
+    == row.size - Int(box < row.size)
+
+  if row.size > 0 { splits_in_three(row[..row.size - 1], weights, box) }
 }
