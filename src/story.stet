@@ -190,6 +190,61 @@ pub proof fn chain_is_implied(story: Story, chain: [BoxId], a: BoxId, b: BoxId) 
   }
 }
 
+// What the story doesn't imply is false of some weights that fit it. So it misses nothing that
+// follows by any reasoning, and an answer is only accepted if some weights could fit it.
+pub proof fn unimplied_can_be_false(story: Story, a: BoxId, b: BoxId) {
+  require a != b, not story.implies(a, b)
+
+  claim any weights: Weights { fits(weights, story.answers) and weights[b] > weights[a] }
+
+  weights = weights_raising(story, b)
+  prove every answer in story.answers { weights[answer.heavier] > weights[answer.lighter] } by {
+    heavier_outweighs_more(story, answer.heavier, answer.lighter)
+  }
+
+  prove fits(weights, story.answers) and weights[b] > weights[a]
+}
+
+// Weights that put this box, and those known to be heavier, above all the others.
+spec fn weights_raising(story: Story, raised: BoxId) -> Weights {
+  claim every box: BoxId {
+    result[box] == story.count_lighter(box) + if leads(story.chains, box, raised) { 100 } else { 0 }
+  }
+
+  var weights: Weights = [0; max_boxes]
+  for box in 0..max_boxes {
+    weights[box] = story.count_lighter(box) + if leads(story.chains, box, raised) { 100 } else { 0 }
+  }
+
+  weights
+}
+
+// No weights that fit put a box in a place that its two counts rule out.
+pub proof fn counts_are_true(story: Story, weights: Weights, box: BoxId) {
+  require fits(weights, story.answers)
+
+  claim story.count_heavier(box) <= story.row().count(other => weights[other] > weights[box])
+  claim story.count_lighter(box) <= story.row().count(other => weights[other] < weights[box])
+
+  prove every a: BoxId, b: BoxId {
+    if story.implies(a, b) {
+      weights[a] > weights[b] and a < story.size and b < story.size
+    }
+  } by {
+    implied_is_true(story, weights, a, b)
+    implied_is_in_row(story, a, b)
+  }
+
+  (row, rest) = (all_boxes[..story.size], all_boxes[story.size..])
+  prove story.row() == row
+  count_join(row, rest, other => story.implies(other, box))
+  count_join(row, rest, other => story.implies(box, other))
+  count_range(rest, other => story.implies(other, box))
+  count_range(rest, other => story.implies(box, other))
+  count_grows(row, other => story.implies(other, box), other => weights[other] > weights[box])
+  count_grows(row, other => story.implies(box, other), other => weights[other] < weights[box])
+}
+
 // A place that's certain is the box's place under any weights that fit the story.
 pub proof fn certain_is_true(story: Story, weights: Weights, box: BoxId) {
   require fits(weights, story.answers)
