@@ -3,7 +3,7 @@ import ./game { Game }
 import ./level { Level, Row }
 import ./machine { Machine }
 import ./move { Side }
-import ./story { Chain }
+import ./story { Chain, is_chain }
 
 pub type App {
   pub readonly game: Game,
@@ -14,6 +14,15 @@ pub type App {
   // The best score of the games that were finished, for each level.
   pub readonly best: Map<Level, Int> = Map(),
 }
+  // A refusal never outlives the answers that it quotes.
+  claim if not @refusal.is_empty() {
+    @refusal.size > 1
+      and is_chain(@game.story.answers, @refusal, @refusal[0], @refusal[@refusal.size - 1])
+  }
+  // A best score is never lost or lowered.
+  claim every method {
+    every level, points in old @best { @best.get(level) is some(now) and now >= points }
+  }
 
 pub fn App.new() -> App {
   first = Level { machine: :skeptic, row: :short }
@@ -37,6 +46,17 @@ pub fn App.play(edit self) {
 }
 
 pub fn App.answer(edit self, side: Side) {
+  // The screen is given the whole chain, exactly when the answer is refused.
+  claim if (old @game).move() returns :ask(question, _) {
+    answer = question.answer(side)
+    if (old @game).story.implies(answer.lighter, answer.heavier) {
+      is_chain(@game.story.answers, @refusal, answer.lighter, answer.heavier)
+        and identical(self, App { ..old self, refusal: @refusal })
+    } else {
+      @refusal.is_empty() and @game.story.answers == (old @game).story.answers + [answer]
+    }
+  }
+
   @refusal.clear()
   @game.answer(side) catch contradiction { @refusal = contradiction.chain }
   if @game.move() is :announce(_) {
@@ -46,6 +66,8 @@ pub fn App.answer(edit self, side: Side) {
 }
 
 pub fn App.rewind(edit self) {
+  claim @game.story.answers == (old @game).story.answers[..max((old @game).score() - 1, 0)]
+
   @refusal.clear()
   @game.rewind()
 }
