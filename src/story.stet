@@ -255,20 +255,19 @@ pub proof fn certain_is_true(story: Story, weights: Weights, box: BoxId) {
       and place == story.size - story.row().count(other => weights[other] < weights[box])
   }
 
-  // Each other box is known to be above or below this one, so the two counts are of the same boxes.
+  // Whatever the story implies is true of these weights.
   prove every a: BoxId, b: BoxId {
     if story.implies(a, b) { weights[a] > weights[b] }
-  } by {
-    implied_is_true(story, weights, a, b)
   }
 
   if story.certain_place(box) is not none {
+    // Each other box is known to be above or below this one, so the two counts are of the same
+    // boxes.
     count_same(
       story.row(),
       other => story.implies(other, box),
       other => weights[other] > weights[box],
     )
-    prove story.relates(box, 0) or story.relates(box, 1)
     prove box < story.size by {
       if story.implies(box, 0) { implied_is_in_row(story, box, 0) }
       if story.implies(0, box) { implied_is_in_row(story, 0, box) }
@@ -304,10 +303,6 @@ proof fn implied_is_in_row(story: Story, a: BoxId, b: BoxId) {
   require story.implies(a, b)
 
   claim a < story.size and b < story.size
-
-  chain = story.chains[a][b]
-  prove story.answers.has(Answer { heavier: chain[0], lighter: chain[1] })
-  prove story.answers.has(Answer { heavier: chain[chain.size - 2], lighter: chain[chain.size - 1] })
 }
 
 // If no other box weighs the same as this one, each of them is either heavier or lighter.
