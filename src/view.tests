@@ -65,6 +65,13 @@ test "replaying undoes a restart" {
 
 test "a rewind clears a refusal" { expect not screen_after("bca" + up).contains("Refused") }
 
+test "a refusal keeps the tape, and is cleared by a replay, a restart or the menu" {
+  rewound = "bcc" + up
+  key = each(down, "r", "m\r")
+  expect screen_after(rewound + "a").contains("Refused")
+  expect screen_after(rewound + "a" + key) == screen_after(rewound + key)
+}
+
 test "the tape follows a long story" {
   expect screen_after(right.repeat(10)).contains("#10 E>C")
   expect screen_after(right.repeat(10) + "r").contains("│ #1 B>A")
