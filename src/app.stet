@@ -73,6 +73,8 @@ pub fn App.rewind(edit self) {
 }
 
 pub fn App.rewind_all(edit self) {
+  claim @game.story.answers.is_empty()
+
   @refusal.clear()
   @game.rewind_all()
 }
