@@ -29,24 +29,42 @@ it could still take, from heaviest to lightest. ◆ is the place that the machin
 
 ## What's proved
 - An answer is refused exactly when a chain of your earlier answers, however long, says the
-  opposite. The refusal comes with such a chain, and leaves the game as it was.
-- What the game takes your answers to imply includes every chain of them, and is true of any weights
-  that fit them.
+  opposite. The screen is then given such a chain, whole, and the game and the best scores stay as
+  they were. It's never left holding a chain with an answer that you've taken back.
+- The game takes your answers to imply that one box is heavier than another exactly when that's so
+  under all weights that fit them.
+- Under no such weights does a box have fewer boxes above or below it than the game has counted.
 - The weights that it works out agree with every answer, and no two are the same.
 - An accepted answer is added to your story and scores one point. A rewind takes back just the last
-  answer.
+  answer, and a restart takes back all of them.
+- A best score is never lost or lowered while the program runs.
+
+The proofs stop short of the screen: they cover neither which key does what nor anything that's
+drawn. They're about calls that return, so they don't show that a machine always has a move.
 
 ## What's checked as it runs
 Whenever a machine names a box, the game checks that your answers leave no doubt about it, and panics
-if they do. A box that passes is proved to have the wanted place under all weights that fit. A
-machine is a function of your answers and the row's size, with no state, input or randomness.
+if they do. A box that passes is proved to be in the row, and to be the heaviest, the runner-up or the
+middle one, as the machine wanted, under all weights that fit. The game also checks that each answer
+is about two boxes of the row.
+
+A machine is a function of your answers and the row's size. The compiler checks that it has no other
+input, and no state or randomness.
 
 ## What's only tested
-- The tests play every possible game of every level. Each ends with the right box, no pair is asked
-  about twice, and the top score is the one in the menu.
-- That a refusal's chain is a shortest one, and the places that a box could still take.
-- Replaying, the best scores, the keys and all of the drawing, including that the chains,
-  implications and weights on the screen are the ones that were worked out.
+- **The machines and the top scores,** in every possible game of every level. Each game ends with the
+  right box, no pair is asked about twice, only the Skeptic and the Auditor ask what's already
+  implied, and the top score is the one in the menu.
+- **Each machine's step, piles and next question,** in every game of five or seven boxes, and in random
+  games of nine.
+- **The game's screen,** after each key of every game of five boxes, and of random games of all
+  levels, with rewinds and replays. A test player keeps her own record of her answers, and judges by
+  it the score, the warning of a settled question, the refusal, both panes, the tape and the weights.
+  That includes which boxes are marked as said, and that a box could take each place that's shown.
+- **That a refusal's chain is a shortest one,** and how chains of three to nine boxes are drawn.
+  Today's levels only lead to chains of three, so a test puts the longer ones on the screen itself.
+- **By examples:** the other keys, the menu, which games set a best score, windows of other sizes,
+  and one whole game on a real terminal.
 
 ## The code
 | In src/ | What it has |
@@ -55,3 +73,4 @@ machine is a function of your answers and the row's size, with no state, input o
 | machine.stet, machines/, move.stet | The machines and their plans |
 | level.stet, game.stet | The scores to aim for, answering and rewinding |
 | app.stet, view.stet, view/ | The menu's state, the keys and the screens |
+| screen.tests, testing/ | The test player, and the plain models that judge what she sees |
