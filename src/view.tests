@@ -58,6 +58,10 @@ test "a rewind asks the question again, and says what was chosen last time" {
   expect screen.contains("#1 B>A │ #2 C>B")
 }
 
+test "Backspace rewinds on a terminal that sends it as Ctrl-H" {
+  expect screen_after("bc\x08") == screen_after("bc" + up)
+}
+
 test "replaying undoes a restart" {
   expect screen_after("bccr").contains("Score 0 ")
   expect screen_after("bccr" + down.repeat(4)) == screen_after("bcc")
