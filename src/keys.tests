@@ -1,0 +1,106 @@
+// These tests press each key of README.md, in each form that a terminal may send it, and compare
+// what it does with what it's meant to do.
+import extra/term_ui as ui
+import ./app { App }
+import ./machine { Machine }
+import ./story { BoxId, max_boxes }
+import ./testing/model
+import ./testing/player { draw, letter }
+
+type Key = left | right | up | down | backspace | enter | escape | r | m | q | box(BoxId)
+
+fn all_keys() -> List<Key> {
+  named: List<Key> = [:left, :right, :up, :down, :backspace, :enter, :escape, :r, :m, :q]
+  named + model.row(max_boxes).map(box => Key.box(box))
+}
+
+// The arrows and the keypad's Enter have a second form in a terminal's application mode. Backspace
+// is DEL on most terminals, and Ctrl-H on a VT100 and its like.
+fn Key.forms(self) -> List<Text> {
+  match self {
+    :left => ["\x1b[D", "\x1bOD"]
+    :right => ["\x1b[C", "\x1bOC"]
+    :up => ["\x1b[A", "\x1bOA"]
+    :down => ["\x1b[B", "\x1bOB"]
+    :backspace => ["\x7f", "\x08"]
+    :enter => ["\r", "\x1bOM"]
+    :escape => ["\x1b"]
+    :r => ["r"]
+    :m => ["m"]
+    :q => ["q"]
+    :box(box) => [letter(box), letter(box).lower_ascii()]
+  }
+}
+
+fn apply_in_game(edit app: App, key: Key) {
+  match key {
+    :left => app.answer(:left)
+    :right => app.answer(:right)
+    :box(box) => if app.game.move() is :ask(question, _) {
+      if box == question.left { app.answer(:left) }
+      if box == question.right { app.answer(:right) }
+    }
+    :up | :backspace => app.rewind()
+    :down => app.replay()
+    :r => app.rewind_all()
+    :m | :escape => app.open_menu()
+    :enter | :q => {}
+  }
+}
+
+fn apply_in_menu(edit app: App, key: Key) {
+  match key {
+    :left => app.move_choice(rows: -1)
+    :right => app.move_choice(rows: 1)
+    :up => app.move_choice(machines: -1)
+    :down => app.move_choice(machines: 1)
+    :enter => app.play()
+    :box(_) | :backspace | :escape | :r | :m | :q => {}
+  }
+}
+
+// The keys that don't do just what they're meant to from this state, each with the form that's
+// wrong.
+fn broken_keys(before: App) -> List<(Key, Text)> {
+  var broken = List<(Key, Text)>()
+  for key in all_keys() {
+    var wanted = before
+    if before.choice is none {
+      apply_in_game(edit wanted, key)
+    } else {
+      apply_in_menu(edit wanted, key)
+    }
+
+    for form in key.forms() {
+      var app = before, session = ui.Session.new((80, 24))
+      session.send_keys(form)
+      _ = draw(edit session, edit app)
+      if app != wanted or session.has_quit() != (key is :q) { broken.push((key, form)) }
+    }
+  }
+
+  broken
+}
+
+test "each key does its job and nothing else, at each point of a game and in its menu" {
+  set_time_limit(120s)
+  var app = App.new()
+  app.move_choice(machines: each(0..Machine.all.size), rows: 2)
+  app.play()
+
+  // Finish a game and replay it, so that there's a best score and a tape for a key to lose.
+  while app.game.move() is :ask(_, _) {
+    app.answer(:left)
+    app.answer(:right)
+  }
+
+  app.rewind_all()
+  loop {
+    var in_menu = copy app
+    in_menu.open_menu()
+    expect broken_keys(app) == []
+    expect broken_keys(in_menu) == []
+    if app.game.undone.is_empty() { break }
+    app.replay()
+  }
+}
