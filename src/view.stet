@@ -86,9 +86,14 @@ fn answer_keys(edit app: App, move: Move) {
 
 fn rewind_keys(edit app: App) {
   if app.game.score() > 0 {
-    if ui.is_pressed(:up, help: "rewind") or ui.is_pressed(:backspace) { app.rewind() }
+    if ui.is_pressed(:up, help: "rewind") or is_backspace_pressed() { app.rewind() }
     if ui.is_pressed(:char('r'), help: "restart") { app.rewind_all() }
   }
 
   if not app.game.undone.is_empty() and ui.is_pressed(:down, help: "replay") { app.replay() }
+}
+
+// Some terminals send Backspace as Ctrl-H.
+fn is_backspace_pressed() -> Bool {
+  ui.is_pressed(:backspace) or ui.is_pressed(:char('h'), mods: :ctrl)
 }
