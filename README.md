@@ -37,10 +37,10 @@ it could still take, from heaviest to lightest. ◆ is the place that the machin
 - The weights that it works out agree with every answer, and no two are the same.
 - An accepted answer is added to your story and scores one point. A rewind takes back just the last
   answer, and a restart takes back all of them.
-- A best score is never lost or lowered while the program runs.
+- No key ever loses or lowers a best score.
 
-The proofs stop short of the screen: they cover neither which key does what nor anything that's
-drawn. They're about calls that return, so they don't show that a machine always has a move.
+Otherwise the proofs stop short of the screen: they cover neither which key does what nor anything
+that's drawn. They're about calls that return, so they don't show that a machine always has a move.
 
 ## What's checked as it runs
 Whenever a machine names a box, the game checks that your answers leave no doubt about it, and panics
@@ -63,8 +63,10 @@ input, and no state or randomness.
   That includes which boxes are marked as said, and that a box could take each place that's shown.
 - **That a refusal's chain is a shortest one,** and how chains of three to nine boxes are drawn.
   Today's levels only lead to chains of three, so a test puts the longer ones on the screen itself.
-- **By examples:** the other keys, the menu, which games set a best score, windows of other sizes,
-  and one whole game on a real terminal.
+- **What each key does,** in each form that terminals send it, at each point of one game of nine boxes
+  against each machine, and in the menu.
+- **By examples:** the menu, which games set a best score, windows of other sizes, and one whole game
+  on a real terminal.
 
 ## The code
 | In src/ | What it has |

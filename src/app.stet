@@ -20,9 +20,11 @@ pub type App {
       and is_chain(@game.story.answers, @refusal, @refusal[0], @refusal[@refusal.size - 1])
   }
   // A best score is never lost or lowered.
-  claim every method {
-    every level, points in old @best { @best.get(level) is some(now) and now >= points }
-  }
+  claim every method { keeps_best(old self, self) }
+
+pub spec fn keeps_best(before: App, after: App) -> Bool {
+  every level, points in before.best { after.best.get(level) is some(now) and now >= points }
+}
 
 pub fn App.new() -> App {
   first = Level { machine: :skeptic, row: :short }

@@ -1,6 +1,6 @@
 // What the screen shows, and what each key does.
 import extra/term_ui as ui
-import ./app { App }
+import ./app { App, keeps_best }
 import ./game { Game }
 import ./move { Move, Side }
 import ./view/implied
@@ -17,6 +17,9 @@ const height = 24
 
 // This runs again after every key, so it changes the state only inside a handler.
 pub fn show(edit app: App) {
+  // No key loses or lowers a best score.
+  claim keeps_best(old app, app)
+
   ui.with_size((columns, rows) => {
     margins = (max(columns - width, 0) / 2, max(rows - height, 0) / 2)
     ui.column(height: :fill, padding: margins, () => {
@@ -33,6 +36,8 @@ pub fn show(edit app: App) {
 }
 
 fn show_game(edit app: App) {
+  claim keeps_best(old app, app)
+
   move = app.game.move()
   header(app.game, app.best.get(app.game.level))
   stage.show(app.game, move, app.refusal)
@@ -73,6 +78,8 @@ fn header(game: Game, best: Int?) {
 
 // A box can be chosen by its side or by its letter.
 fn answer_keys(edit app: App, move: Move) {
+  claim keeps_best(old app, app)
+
   :ask(question, _) = move else return
   for side in Side.all {
     letter = name(question.answer(side).heavier)
@@ -85,6 +92,8 @@ fn answer_keys(edit app: App, move: Move) {
 }
 
 fn rewind_keys(edit app: App) {
+  claim keeps_best(old app, app)
+
   if app.game.score() > 0 {
     if ui.is_pressed(:up, help: "rewind") or is_backspace_pressed() { app.rewind() }
     if ui.is_pressed(:char('r'), help: "restart") { app.rewind_all() }
