@@ -37,6 +37,8 @@ it could still take, from heaviest to lightest. ◆ is the place that the machin
 - The weights that it works out agree with every answer, and no two are the same.
 - An accepted answer is added to your story and scores one point. A rewind takes back just the last
   answer, and a restart takes back all of them.
+- The machine's move depends only on the level and your story, and not on the rewound answers that
+  wait on the tape. That a rewind leaves no other trace in the story is only tested.
 - No key ever loses or lowers a best score.
 
 Otherwise the proofs stop short of the screen: they cover neither which key does what nor anything
@@ -48,8 +50,8 @@ if they do. A box that passes is proved to be in the row, and to be the heaviest
 middle one, as the machine wanted, under all weights that fit. The game also checks that each answer
 is about two boxes of the row.
 
-A machine is a function of your answers and the row's size. The compiler checks that it has no other
-input, and no state or randomness.
+A machine is a function of your story: the row's size, your answers and the chains that they make.
+The compiler checks that it has no other input, and no state or randomness.
 
 ## What's only tested
 - **The machines and the top scores,** in every possible game of every level. Each game ends with the

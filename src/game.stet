@@ -99,3 +99,10 @@ pub proof fn named_box_is_right(game: Game, weights: Weights) {
 
   if game.move() returns :announce(box) { certain_is_true(game.story, weights, box) }
 }
+
+// The machine goes by the story alone, so it can't learn from an answer that was rewound.
+pub proof fn move_depends_only_on_story(game: Game, other: Game) {
+  require game.level == other.level, identical(game.story, other.story)
+
+  claim if game.move() returns move { other.move() == move }
+}
