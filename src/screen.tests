@@ -3,7 +3,7 @@
 import ./level { Level }
 import ./machine { Machine }
 import ./move { Pile, Progress, pile }
-import ./story { Answer }
+import ./story { Answer, BoxId }
 import ./testing/model
 import ./testing/plans { Position, expect_true_progress }
 import ./testing/player { Line, Player, box_named, letter }
@@ -23,6 +23,7 @@ test "the screen is true throughout a game of any level" (level: Level, seed: u6
 }
 
 fn expect_true_screen(player: Player) {
+  expect_true_goal(player)
   expect_true_score(player)
   expect_true_refusal(player)
   expect_true_advice(player)
@@ -31,6 +32,11 @@ fn expect_true_screen(player: Player) {
   expect_true_tape(player)
   expect_true_question(player)
   expect_true_ending(player)
+}
+
+fn expect_true_goal(player: Player) {
+  level = player.level
+  expect player.screen[0].text().starts_with("{level.machine.title} wants {wanted_box(level)} ")
 }
 
 fn expect_true_score(player: Player) {
@@ -47,9 +53,21 @@ fn expect_true_question(player: Player) {
     expect "{names[arrows.find(arrow) else panic("an arrow is missing")]}" == letter(box)
   }
 
+  // Those two boxes stand out, each in the style that the question gives it.
+  expect highlighted_boxes(player) == [question.left, question.right]
+  for box in [question.left, question.right] {
+    expect player.screen[3].style_of(letter(box)) == player.screen[1].style_of(letter(box))
+  }
+
   help = "left choose {letter(question.left)}  right choose {letter(question.right)} "
   expect player.screen[23].text().starts_with(help)
   expect not player.screen.any(line => line.text().contains("kg"))
+}
+
+// The boxes that have a thick border.
+fn highlighted_boxes(player: Player) -> List<BoxId> {
+  model.row(player.level.row.size)
+    .filter(box => player.screen[3].text().contains("┃  {letter(box)}  ┃"))
 }
 
 // The three rows between the boxes and the panes.
@@ -124,11 +142,21 @@ fn wanted_place(level: Level) -> Int {
   }
 }
 
+fn wanted_box(level: Level) -> Str {
+  match wanted_place(level) {
+    1 => "the heaviest"
+    2 => "the runner-up"
+    else => "the middle one"
+  }
+}
+
 fn expect_true_implications(player: Player) {
   answers = player.answers
   row = model.row(player.level.row.size)
   places = model.possible_places(answers, row.size)
   pane = right_pane(player)
+
+  expect pane[0].text().words().list() == ["heavier", "box", "lighter", "places"]
 
   // The legend says which style means what.
   (said, deduced) = (pane[10].style_of("said"), pane[10].style_of("follows"))
@@ -179,12 +207,7 @@ fn expect_true_ending(player: Player) {
 
   (answers, level) = (player.answers, player.level)
   (name, goal) = player.screen[1].text().trim().trim_prefix("“At last! ").cut(' ')
-  expect goal == match wanted_place(level) {
-    1 => "is the heaviest.”"
-    2 => "is the runner-up.”"
-    else => "is the middle one.”"
-  }
-
+  expect goal == "is {wanted_box(level)}.”" and highlighted_boxes(player) == [box_named(name)]
   expect model.possible_places(answers, level.row.size)[box_named(name)] == [wanted_place(level)]
 
   shortfall = level.cruelest() - answers.size
@@ -214,5 +237,6 @@ fn expect_true_weights(player: Player) {
   lines = left_pane(player).map(line => line.text()).filter(text => not text.is_blank())
   expect lines.map(text => "{text.cut_text("■").0.trim()}")
     == row.sorted_by(box => -weights[box]).map(box => "{letter(box)}  {weights[box]} kg")
-  expect lines.map(text => text.count("■")).reversed().is_sorted()
+  bars = lines.map(text => text.count("■"))
+  expect bars.reversed().is_sorted() and bars[0] > bars[bars.size - 1]
 }
