@@ -153,6 +153,25 @@ test "the menu gives each level's top score" {
   expect line.contains(level.machine.title) and line.contains("[-/{level.cruelest()}]")
 }
 
+test "the menu labels its columns, says what each machine wants, and quotes the one that's chosen" {
+  machine = each(Machine.all)
+  menu = screen_after("m" + down.repeat(Int(machine)))
+  expect menu.contains("wants              5 boxes     7 boxes     9 boxes")
+  expect menu.contains("“{machine.motto()}”")
+  for listed in Machine.all {
+    expect menu.contains(listed.title.pad_end(16) + listed.goal.title)
+  }
+}
+
+test "a level has a star only for its top score, whichever level is selected" {
+  away = each("", right, down)
+  expect screen_after(right.repeat(10) + "m" + away).count("★") == 1
+  expect screen_after(right.repeat(10) + "m" + away).contains("★ 10/10")
+
+  one_short = screen_after("aadddeeeem" + away)
+  expect one_short.contains("9/10") and not one_short.contains("★")
+}
+
 test "Esc opens the menu on the level that's being played, where a game's keys do nothing" {
   var app = App.new(), session = ui.Session.new((80, 24))
   session.send_keys(down + "\ra")
