@@ -67,6 +67,12 @@ test "replaying undoes a restart" {
   expect screen_after("bccr" + down.repeat(4)) == screen_after("bcc")
 }
 
+test "the help offers a rewind or a replay only when there's one to make" {
+  expect screen_after("").contains("right choose B  m menu  q quit")
+  expect screen_after("b").contains("right choose C  up rewind  r restart  m menu  q quit")
+  expect screen_after("br").contains("right choose B  down replay  m menu  q quit")
+}
+
 test "a rewind clears a refusal" { expect not screen_after("bca" + up).contains("Refused") }
 
 test "a refusal keeps the tape, and is cleared by a replay, a restart or the menu" {
