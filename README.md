@@ -36,7 +36,7 @@ it could still take, from heaviest to lightest. ◆ is the place that the machin
 - Under no such weights does a box have fewer boxes above or below it than the game has counted.
 - The weights that it works out agree with every answer, and no two are the same.
 - An accepted answer is added to your story and scores one point. A rewind takes back just the last
-  answer, and a restart takes back all of them.
+  answer, and a restart takes back all of them. Replaying is only tested.
 - The machine's move depends only on the level and your story, and not on the rewound answers that
   wait on the tape. That a rewind leaves no other trace in the story is only tested.
 - No key ever loses or lowers a best score.
@@ -46,9 +46,9 @@ that's drawn. They're about calls that return, so they don't show that a machine
 
 ## What's checked as it runs
 Whenever a machine names a box, the game checks that your answers leave no doubt about it, and panics
-if they do. A box that passes is proved to be in the row, and to be the heaviest, the runner-up or the
-middle one, as the machine wanted, under all weights that fit. The game also checks that each answer
-is about two boxes of the row.
+if there's any. A box that passes is proved to be in the row, and to be the heaviest, the runner-up or
+the middle one, as the machine wanted, under all weights that fit. The game also checks that each
+answer is about two boxes of the row.
 
 A machine is a function of your story: the row's size, your answers and the chains that they make.
 The compiler checks that it has no other input, and no state or randomness.
@@ -61,12 +61,13 @@ The compiler checks that it has no other input, and no state or randomness.
   games of nine.
 - **The game's screen,** after each key of every game of five boxes, and of random games of all
   levels, with rewinds and replays. A test player keeps her own record of her answers, and judges by
-  it the score, the warning of a settled question, the refusal, both panes, the tape and the weights.
-  That includes which boxes are marked as said, and that a box could take each place that's shown.
+  it the goal, the score, the warning of a settled question, the refusal, both panes, the tape and the
+  weights. That includes which boxes are highlighted or marked as said, and that a box could take each
+  place that's shown.
 - **That a refusal's chain is a shortest one,** and how chains of three to nine boxes are drawn.
   Today's levels only lead to chains of three, so a test puts the longer ones on the screen itself.
-- **What each key does,** in each form that terminals send it, at each point of one game of nine boxes
-  against each machine, and in the menu.
+- **What each key does,** in the forms that terminals usually send, at each point of one game of
+  nine boxes against each machine, and in the menu.
 - **By examples:** the menu, which games set a best score, windows of other sizes, and one whole game
   on a real terminal.
 
@@ -78,3 +79,4 @@ The compiler checks that it has no other input, and no state or randomness.
 | level.stet, game.stet | The scores to aim for, answering and rewinding |
 | app.stet, view.stet, view/ | The menu's state, the keys and the screens |
 | screen.tests, testing/ | The test player, and the plain models that judge what she sees |
+| keys.tests | What each key is meant to do, and the forms that it arrives in |
