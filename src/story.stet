@@ -268,6 +268,8 @@ pub proof fn certain_is_true(story: Story, weights: Weights, box: BoxId) {
       other => story.implies(other, box),
       other => weights[other] > weights[box],
     )
+
+    // It's either A or related to A, and only boxes of the row are related.
     prove box < story.size by {
       if story.implies(box, 0) { implied_is_in_row(story, box, 0) }
       if story.implies(0, box) { implied_is_in_row(story, 0, box) }
