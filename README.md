@@ -20,6 +20,8 @@ menu shows the most that each level can score, and you earn a star by reaching i
 | m or Esc | Open the menu, where the arrows choose and Enter plays |
 | q | Quit |
 
+The letters work with Caps Lock on too.
+
 For a first try, press Enter, `b` and `c`. Then press `a`, which is refused, since you've said that
 C > B > A.
 

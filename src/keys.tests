@@ -15,7 +15,7 @@ fn all_keys() -> List<Key> {
 }
 
 // The arrows and the keypad's Enter have a second form in a terminal's application mode. Backspace
-// is DEL on most terminals, and Ctrl-H on a VT100 and its like.
+// is DEL on most terminals, and Ctrl-H on a VT100 and its like. Caps Lock makes a letter a capital.
 fn Key.forms(self) -> List<Text> {
   match self {
     :left => ["\x1b[D", "\x1bOD"]
@@ -25,9 +25,9 @@ fn Key.forms(self) -> List<Text> {
     :backspace => ["\x7f", "\x08"]
     :enter => ["\r", "\x1bOM"]
     :escape => ["\x1b"]
-    :r => ["r"]
-    :m => ["m"]
-    :q => ["q"]
+    :r => ["r", "R"]
+    :m => ["m", "M"]
+    :q => ["q", "Q"]
     :box(box) => [letter(box), letter(box).lower_ascii()]
   }
 }

@@ -29,7 +29,7 @@ pub fn show(edit app: App) {
       }
 
       if app.choice is some(choice) { menu.show(edit app, choice) } else { show_game(edit app) }
-      if ui.is_pressed(:char('q'), help: "quit") { ui.quit() }
+      if is_letter_pressed('q', help: "quit") { ui.quit() }
       ui.key_help()
     })
   })
@@ -53,7 +53,7 @@ fn show_game(edit app: App) {
   tape.show(app.game, app.refusal)
   answer_keys(edit app, move)
   rewind_keys(edit app)
-  if ui.is_pressed(:char('m'), help: "menu") or ui.is_pressed(:escape) { app.open_menu() }
+  if is_letter_pressed('m', help: "menu") or ui.is_pressed(:escape) { app.open_menu() }
 }
 
 fn header(game: Game, best: Int?) {
@@ -84,8 +84,7 @@ fn answer_keys(edit app: App, move: Move) {
   for side in Side.all {
     letter = name(question.answer(side).heavier)
     if ui.is_pressed(if side is :left { :left } else { :right }, help: "choose {letter}")
-        or ui.is_pressed(:char(letter))
-        or ui.is_pressed(:char(letter.lower_ascii())) {
+        or is_letter_pressed(letter) {
       app.answer(side)
     }
   }
@@ -96,10 +95,16 @@ fn rewind_keys(edit app: App) {
 
   if app.game.score() > 0 {
     if ui.is_pressed(:up, help: "rewind") or is_backspace_pressed() { app.rewind() }
-    if ui.is_pressed(:char('r'), help: "restart") { app.rewind_all() }
+    if is_letter_pressed('r', help: "restart") { app.rewind_all() }
   }
 
   if not app.game.undone.is_empty() and ui.is_pressed(:down, help: "replay") { app.replay() }
+}
+
+// Either case counts, since Caps Lock may be on. The help lists only the small letter.
+fn is_letter_pressed(letter: Char, help: Str = "") -> Bool {
+  ui.is_pressed(:char(letter.lower_ascii()), help: help)
+    or ui.is_pressed(:char(letter.upper_ascii()))
 }
 
 // Some terminals send Backspace as Ctrl-H.

@@ -67,6 +67,18 @@ test "replaying undoes a restart" {
   expect screen_after("bccr" + down.repeat(4)) == screen_after("bcc")
 }
 
+test "a game can be played, restarted and left with Caps Lock on" {
+  expect screen_after("BC").contains("Score 2 ")
+  expect screen_after("BCR").contains("Score 0 ")
+  expect screen_after("BCR" + down).contains("Score 1 ")
+  expect screen_after("BCR" + down + "M").contains("Choose a machine")
+
+  var app = App.new(), session = ui.Session.new((80, 24))
+  session.send_keys(each("\rBCQ", "\rBCMQ"))
+  _ = render(edit session, edit app)
+  expect session.has_quit()
+}
+
 test "the help offers a rewind or a replay only when there's one to make" {
   expect screen_after("").contains("right choose B  m menu  q quit")
   expect screen_after("b").contains("right choose C  up rewind  r restart  m menu  q quit")
