@@ -8,7 +8,7 @@ weights that fit your story.
     stet build
     tmp/main
 
-It's laid out for a terminal of 80 by 24. There are seven machines, each with 5, 7 or 9 boxes. The
+It's laid out for a terminal of 80 by 23. There are seven machines, each with 5, 7 or 9 boxes. The
 menu shows the most that each level can score, and you earn a star by reaching it.
 
 | Key | What it does |

@@ -72,7 +72,7 @@ fn broken_keys(before: App) -> List<(Key, Text)> {
     }
 
     for form in key.forms() {
-      var app = before, session = ui.Session.new((80, 24))
+      var app = before, session = ui.Session.new((80, 23))
       session.send_keys(form)
       _ = draw(edit session, edit app)
       if app != wanted or session.has_quit() != (key is :q) { broken.push((key, form)) }

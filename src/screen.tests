@@ -22,6 +22,28 @@ test "the screen is true throughout a game of any level" (level: Level, seed: u6
   player.wander(seed, expect_true_screen)
 }
 
+test "80 by 23 shows all that 80 by 24 does" (level: Level, seed: u64) {
+  set_time_limit(120s)
+  var player = Player.new(level)
+  player.wander(seed, expect_nothing_hidden)
+}
+
+// A taller window stretches each pane in its own place, so the screen's two sides are compared
+// apart.
+fn expect_nothing_hidden(player: Player) {
+  taller = player.screen_in((80, 24))
+  for (from, to) in [(0, 42), (42, 80)] {
+    expect written_rows(player.screen, from, to) == written_rows(taller, from, to)
+  }
+}
+
+// These columns of each row that has more in them than a pane's sides.
+fn written_rows(screen: [Line], from: Int, to: Int) -> List<Line> {
+  screen
+    .map(line => line.part(from, to))
+    .filter(line => line.chars.any(char => char != ' ' and char != '│'))
+}
+
 fn expect_true_screen(player: Player) {
   expect_true_goal(player)
   expect_true_score(player)
@@ -32,6 +54,7 @@ fn expect_true_screen(player: Player) {
   expect_true_tape(player)
   expect_true_question(player)
   expect_true_ending(player)
+  expect_true_help(player)
 }
 
 fn expect_true_goal(player: Player) {
@@ -48,7 +71,7 @@ fn expect_true_score(player: Player) {
 // Each arrow is under the box that its key chooses, and no weight is given away.
 fn expect_true_question(player: Player) {
   question = player.question() else return
-  (names, arrows) = (player.screen[3].chars, player.screen[5].chars)
+  (names, arrows) = (player.screen[3].chars, player.screen[4].chars)
   for (arrow, box) in [('←', question.left), ('→', question.right)] {
     expect "{names[arrows.find(arrow) else panic("an arrow is missing")]}" == letter(box)
   }
@@ -59,9 +82,18 @@ fn expect_true_question(player: Player) {
     expect player.screen[3].style_of(letter(box)) == player.screen[1].style_of(letter(box))
   }
 
-  help = "left choose {letter(question.left)}  right choose {letter(question.right)} "
-  expect player.screen[23].text().starts_with(help)
   expect not player.screen.any(line => line.text().contains("kg"))
+}
+
+fn expect_true_help(player: Player) {
+  var help = ""
+  if player.question() is some(question) {
+    help.add("left choose {letter(question.left)}  right choose {letter(question.right)}  ")
+  }
+
+  if not player.answers.is_empty() { help.add("up rewind  r restart  ") }
+  if not player.rewound.is_empty() { help.add("down replay  ") }
+  expect player.screen[22].text().trim_end() == help + "m menu  q quit"
 }
 
 // The boxes that have a thick border.
@@ -71,7 +103,7 @@ fn highlighted_boxes(player: Player) -> List<BoxId> {
 }
 
 // The three rows between the boxes and the panes.
-fn message(player: Player) -> List<Text> { player.screen[6..9].map(line => "{line.text().trim()}") }
+fn message(player: Player) -> List<Text> { player.screen[5..8].map(line => "{line.text().trim()}") }
 
 fn expect_true_refusal(player: Player) {
   if player.refused is some(answer) {
@@ -102,9 +134,9 @@ fn expect_true_advice(player: Player) {
 }
 
 // The rows inside each pane.
-fn left_pane(player: Player) -> List<Line> { player.screen[10..21].map(line => line.part(2, 40)) }
+fn left_pane(player: Player) -> List<Line> { player.screen[9..20].map(line => line.part(2, 40)) }
 
-fn right_pane(player: Player) -> List<Line> { player.screen[10..21].map(line => line.part(44, 78)) }
+fn right_pane(player: Player) -> List<Line> { player.screen[9..20].map(line => line.part(44, 78)) }
 
 fn expect_true_plan(player: Player) {
   question = player.question() else return
@@ -188,7 +220,7 @@ fn expect_true_implications(player: Player) {
 fn expect_true_tape(player: Player) {
   score = player.answers.size
   all = player.answers + player.rewound
-  tape = player.screen[22]
+  tape = player.screen[21]
   numbers = tape.text().split('#').filter_map(entry => entry.cut(' ').0.to_int())
   expect numbers.size == min(all.size, 8)
   expect score == 0 or numbers.has(score)
@@ -217,8 +249,9 @@ fn expect_true_ending(player: Player) {
     "Crueler answers would cost it {shortfall} more."
   }
 
+  // The message's first row has the weights.
   expect shortfall >= 0
-    and message(player) == ["", "It needed {answers.size} questions. {verdict}", ""]
+    and message(player)[1..] == ["It needed {answers.size} questions. {verdict}", ""]
   expect_true_weights(player)
 }
 
@@ -230,6 +263,7 @@ fn expect_true_weights(player: Player) {
     label.trim_suffix(" kg").to_int() else panic("{label} isn't a weight")
   })
 
+  expect message(player)[0] == weights.map(weight => "{weight} kg").join("   ")
   expect player.answers.all(answer => weights[answer.heavier] > weights[answer.lighter])
   expect Set.of(weights).size == row.size and weights.all(weight => weight > 0)
 

@@ -13,7 +13,7 @@ import ./view/tape
 
 // The size that the screens are laid out for. A larger terminal gets margins.
 const width = 80
-const height = 24
+const height = 23
 
 // This runs again after every key, so it changes the state only inside a handler.
 pub fn show(edit app: App) {

@@ -14,7 +14,7 @@ fn render(edit session: ui.Session, edit app: App) -> Text {
 
 // Returns the text on the screen after the first level is started and these keys are typed.
 fn screen_after(keys: Str) -> Text {
-  var app = App.new(), session = ui.Session.new((80, 24))
+  var app = App.new(), session = ui.Session.new((80, 23))
   session.send_keys("\r" + keys)
   render(edit session, edit app)
 }
@@ -73,7 +73,7 @@ test "a game can be played, restarted and left with Caps Lock on" {
   expect screen_after("BCR" + down).contains("Score 1 ")
   expect screen_after("BCR" + down + "M").contains("Choose a machine")
 
-  var app = App.new(), session = ui.Session.new((80, 24))
+  var app = App.new(), session = ui.Session.new((80, 23))
   session.send_keys(each("\rBCQ", "\rBCMQ"))
   _ = render(edit session, edit app)
   expect session.has_quit()
@@ -191,7 +191,7 @@ test "a level has a star only for its top score, whichever level is selected" {
 }
 
 test "Esc opens the menu on the level that's being played, where a game's keys do nothing" {
-  var app = App.new(), session = ui.Session.new((80, 24))
+  var app = App.new(), session = ui.Session.new((80, 23))
   session.send_keys(down + "\ra")
   session.send_event(:key(:escape, :plain))
   session.send_keys("abcr\x7f")
@@ -199,8 +199,8 @@ test "Esc opens the menu on the level that's being played, where a game's keys d
   expect app.game.score() == 1
 }
 
-test "nothing is cut off at 80 by 24, in any level" {
-  var app = App.new(), session = ui.Session.new((80, 24))
+test "nothing is cut off at 80 by 23 or 24, in any level" {
+  var app = App.new(), session = ui.Session.new((80, each(23, 24)))
   app.move_choice(machines: each(0..Machine.all.size), rows: each(0..Row.all.size))
   expect not render(edit session, edit app).contains("…")
 
@@ -217,7 +217,8 @@ test "nothing is cut off at 80 by 24, in any level" {
 }
 
 test "a window that's too small says so" {
-  size = each((79, 24), (80, 23), (80, 12), (80, 5), (80, 1), (20, 14), (200, 8), (20, 60))
+  size =
+    each((79, 23), (79, 24), (80, 22), (80, 12), (80, 5), (80, 1), (20, 14), (200, 8), (20, 60))
   var app = App.new(), session = ui.Session.new(size)
   expect render(edit session, edit app).contains("Enlarge the window")
 
@@ -230,11 +231,30 @@ test "a window that's too small says so" {
   expect app.game.move() == :announce(0)
 }
 
+test "the warning names 80×23, and is only for a window that's under that" {
+  (columns, rows) = (each(79, 80, 81), each(22, 23, 24))
+  var app = App.new(), session = ui.Session.new((columns, rows))
+  session.send_keys(each("", "\r"))
+  expect render(edit session, edit app).contains("Enlarge the window to 80×23 to see it all.")
+    == (columns < 80 or rows < 23)
+}
+
+test "80 by 23 has room for the Gambler's plan and piles, and for nine boxes and their key" {
+  screen = screen_after("m" + up.repeat(3) + left + "\r")
+  expect screen.contains("1 Bet on the leftmost box") and screen.contains("and bet again.")
+  for label in ["Pivot", "Heavier", "Lighter", "To weigh", "Too heavy", "Too light"] {
+    expect screen.contains("│ {label} ")
+  }
+
+  for box in "ABCDEFGHI".chars { expect screen.contains(" {box}             ━━━━◆━━━━ ") }
+  expect screen.contains("said  follows  ◆ the wanted place")
+}
+
 test "a window that's large enough has the same screen, with margins" {
-  var app = App.new(), session = ui.Session.new((100, 30))
+  var app = App.new(), session = ui.Session.new((100, 29))
   session.send_keys("\rbca")
   lines =
-    render(edit session, edit app).lines()[3..27].map(line => "{line.trim_prefix(" ".repeat(10))}")
+    render(edit session, edit app).lines()[3..26].map(line => "{line.trim_prefix(" ".repeat(10))}")
   expect lines.join("\n") == screen_after("bca").trim_end()
   expect not screen_after("bca").contains("Enlarge")
 }
@@ -255,7 +275,7 @@ test "the weights and the implications on the screen agree with every answer" (
   level: Level,
   sides: [Side; 36],
 ) {
-  var app = App.new(), session = ui.Session.new((80, 24))
+  var app = App.new(), session = ui.Session.new((80, 23))
   app.move_choice(machines: Int(level.machine), rows: Int(level.row))
   app.play()
   for side in sides {
@@ -272,7 +292,7 @@ test "the weights and the implications on the screen agree with every answer" (
   expect answers.all(answer => weights[answer.heavier] > weights[answer.lighter])
 
   for box in app.game.story.row() {
-    line = lines[11 + box].char_list()[44..67]
+    line = lines[10 + box].char_list()[44..67]
     var above = Set.of([box]), below = Set.of([box])
     for _ in 0..level.row.size {
       above.extend(

@@ -22,14 +22,14 @@ fn main() {
   options = exec.Start {
     input: :terminal,
     output: :terminal,
-    rows: 24,
+    rows: 23,
     columns: 80,
     input_permit: exec.any_input(),
   }
 
   :started(child) = exec.start(program, options) else panic("it didn't start")
   terminal = Exec.stream(child, :input) else panic("it has no terminal")
-  var screen = tui.Pane.new(80, 24, 0)
+  var screen = tui.Pane.new(80, 23, 0)
   wait_for(terminal, edit screen, "Choose a machine")
 
   // The longest game there is: the Skeptic with nine boxes, with a refusal and a rewind on the way.

@@ -73,7 +73,7 @@ pub type Player {
 
 // Chooses the level from the menu, and starts it.
 pub fn Player.new(level: Level) -> Player {
-  var player = Player { app: App.new(), session: ui.Session.new((80, 24)), level }
+  var player = Player { app: App.new(), session: ui.Session.new((80, 23)), level }
   player.press(down.repeat(Int(level.machine)) + right.repeat(Int(level.row)) + "\r")
   player
 }
@@ -81,6 +81,12 @@ pub fn Player.new(level: Level) -> Player {
 fn Player.press(edit self, keys: Str) {
   @session.send_keys(keys)
   @screen = draw(edit @session, edit @app)
+}
+
+// What she'd see now in a window of another size.
+pub fn Player.screen_in(self, size: (Size, Size)) -> List<Line> {
+  var app = copy @app, session = ui.Session.new(size)
+  draw(edit session, edit app)
 }
 
 // The question on the screen, or none if the machine has finished.

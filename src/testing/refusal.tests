@@ -5,7 +5,7 @@ import ./player { Line, box_named, letter }
 
 // Expects the screen to refuse this answer with a chain of the given ones, and returns that chain.
 pub fn read_refusal(screen: [Line], answers: [Answer], refused: Answer) -> List<BoxId> {
-  [verdict, boxes, numbers] = screen[6..9] else panic("it has three rows")
+  [verdict, boxes, numbers] = screen[5..8] else panic("it has three rows")
   expect verdict.text().trim()
     == "Refused! {letter(refused.heavier)} can't be heavier than {letter(refused.lighter)}. You said:"
 
@@ -27,8 +27,8 @@ pub fn read_refusal(screen: [Line], answers: [Answer], refused: Answer) -> List<
   // The tape and the row mark the same chain. Its two ends are marked as the question's boxes.
   for answer in answers {
     entry = "{letter(answer.heavier)}>{letter(answer.lighter)}"
-    if screen[22].text().contains(entry) {
-      expect (screen[22].style_of(entry) == alarm) == links.has(answer)
+    if screen[21].text().contains(entry) {
+      expect (screen[21].style_of(entry) == alarm) == links.has(answer)
     }
   }
 

@@ -11,27 +11,25 @@ const box_pitch = 8
 
 pub fn show(game: Game, move: Move, refusal: Chain) {
   centered(speech(game, move))
-  ui.canvas(height: :fixed(4), (edit frame) => {
-    start = (frame.columns - game.story.size * box_pitch + 1) / 2
+  ui.canvas(height: :fixed(3), (edit frame) => {
     for box in game.story.row() {
-      column = start + box * box_pitch
-      draw_box(edit frame, column, box, move, refusal)
-      if move is :announce(_) {
-        frame.put(
-          column + 1,
-          3,
-          "{game.story.weights()[box]} kg",
-          look.spotlight(move, box) else plain,
-        )
-      }
+      draw_box(edit frame, box_column(frame, game.story, box), box, move, refusal)
     }
   })
 
   ui.column(height: :fixed(3), () => match move {
     :ask(_, _) if not refusal.is_empty() => show_refusal(game.story, refusal)
     :ask(question, _) => show_advice(game, question)
-    :announce(_) => show_result(game)
+    :announce(_) => {
+      show_weights(game.story, move)
+      show_result(game)
+    }
   })
+}
+
+// Where a box's left edge is, in a frame that's as wide as the stage.
+fn box_column(frame: Frame, story: Story, box: BoxId) -> Int {
+  (frame.columns - story.size * box_pitch + 1) / 2 + box * box_pitch
 }
 
 fn centered(take runs: List<Run>) { ui.styled_text(runs, wraps: false, align: :center) }
@@ -59,8 +57,9 @@ fn draw_box(edit frame: Frame, column: Int, box: BoxId, move: Move, refusal: Cha
       frame.put(column, row, line, style)
     }
 
+    // The arrow is set into the bottom edge, since there's no row to spare for it.
     if move is :ask(question, _) {
-      frame.put(column + 3, 3, if box == question.left { "←" } else { "→" }, style)
+      frame.put(column + 2, 2, if box == question.left { " ← " } else { " → " }, style)
     }
   } else {
     style = if refusal.has(box) { alarm } else { faint }
@@ -105,9 +104,19 @@ fn show_advice(game: Game, question: Question) {
   }
 }
 
+// Each weight is under its box.
+fn show_weights(story: Story, move: Move) {
+  weights = story.weights()
+  ui.canvas(height: :fixed(1), (edit frame) => {
+    for box in story.row() {
+      column = box_column(frame, story, box) + 1
+      frame.put(column, 0, "{weights[box]} kg", look.spotlight(move, box) else plain)
+    }
+  })
+}
+
 fn show_result(game: Game) {
   shortfall = game.level.cruelest() - game.score()
-  ui.label("")
   centered([
     run("It needed {game.score()} questions. ", strong),
     if shortfall == 0 {
