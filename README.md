@@ -8,7 +8,7 @@ weights that fit your story.
     stet build
     tmp/main
 
-It's laid out for a terminal of 80 by 23. There are seven machines, each with 5, 7 or 9 boxes. The
+It's laid out for a terminal of 80 by 23. There are eight machines, each with 5, 7 or 9 boxes. The
 menu shows the most that each level can score, and you earn a star by reaching it.
 
 | Key | What it does |
@@ -57,8 +57,8 @@ The compiler checks that it has no other input, and no state or randomness.
 
 ## What's only tested
 - **The machines and the top scores,** in every possible game of every level. Each game ends with the
-  right box, no pair is asked about twice, only the Skeptic and the Auditor ask what's already
-  implied, and the top score is the one in the menu.
+  right box, no pair is asked about twice, only the Skeptic, the Prosecutor and the Auditor ask
+  what's already implied, and the top score is the one in the menu.
 - **Each machine's step, piles and next question,** in every game of five or seven boxes, and in random
   games of nine.
 - **The game's screen,** after each key of every game of five boxes, and of random games of all

@@ -49,7 +49,11 @@ test "rewinding leaves no trace on the story or the machine" (level: Level, acti
 }
 
 test "against the harder machines, always choosing one side isn't the best play" {
-  level = Level { machine: each(:librarian, :referee, :gambler, :auditor, :detective), row: :long }
+  level = Level {
+    machine: each(:librarian, :prosecutor, :referee, :gambler, :auditor, :detective),
+    row: :long,
+  }
+
   side = each(Side.all)
   var game = Game.new(level)
   while game.move() is :ask(_, _) {

@@ -16,11 +16,12 @@ pub fn Level.cruelest(self) -> Int { cruelest_scores(@machine)[Int(@row)] }
 
 // machine.tests checks these by playing every possible game.
 table cruelest_scores(machine: Machine) -> [Int; 3] {
-  :skeptic   => [10, 21, 36]
-  :librarian => [8, 14, 21]
-  :judge     => [7, 11, 15]
-  :referee   => [6, 8, 11]
-  :gambler   => [10, 21, 36]
-  :auditor   => [10, 21, 36]
-  :detective => [7, 12, 19]
+  :skeptic    => [10, 21, 36]
+  :librarian  => [8, 14, 21]
+  :prosecutor => [6, 11, 16]
+  :judge      => [7, 11, 15]
+  :referee    => [6, 8, 11]
+  :gambler    => [10, 21, 36]
+  :auditor    => [10, 21, 36]
+  :detective  => [7, 12, 19]
 }

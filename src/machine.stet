@@ -24,20 +24,22 @@ pub fn Goal.place(self, size: RowSize) -> Int {
   }
 }
 
-pub table Machine | title: Str      | goal: Goal {
-  skeptic         | "The Skeptic"   | :heaviest
-  librarian       | "The Librarian" | :heaviest
-  judge           | "The Judge"     | :runner_up
-  referee         | "The Referee"   | :runner_up
-  gambler         | "The Gambler"   | :middle
-  auditor         | "The Auditor"   | :middle
-  detective       | "The Detective" | :middle
+pub table Machine | title: Str       | goal: Goal {
+  skeptic         | "The Skeptic"    | :heaviest
+  librarian       | "The Librarian"  | :heaviest
+  prosecutor      | "The Prosecutor" | :heaviest
+  judge           | "The Judge"      | :runner_up
+  referee         | "The Referee"    | :runner_up
+  gambler         | "The Gambler"    | :middle
+  auditor         | "The Auditor"    | :middle
+  detective       | "The Detective"  | :middle
 }
 
 pub fn Machine.motto(self) -> Str {
   match self {
     :skeptic => "I believe nothing that I haven't heard in so many words."
     :librarian => "How can one find anything until everything is in order?"
+    :prosecutor => "Just a few more questions, if you don't mind."
     :judge => "Everyone gets a hearing. Some get two."
     :referee => "Only those who lost to the best can be second best."
     :gambler => "This one feels like the middle. I'm usually lucky."
@@ -58,6 +60,11 @@ pub fn Machine.plan(self) -> [Str; 3] {
       "Shelve each box, heaviest first.",
       "To find its slot, keep halving the boxes that it could go among.",
       "When all are shelved, name the first.",
+    ]
+    :prosecutor => [
+      "Weigh each box against its neighbor on the right, from the left.",
+      "Weigh the two leftmost that have never lost, until one is champion.",
+      "Cross-examine: weigh the champion against the box farthest below it, until no shortest chain has four boxes. Then name the champion.",
     ]
     :judge => [
       "Award gold and silver to A and B.",
@@ -93,6 +100,7 @@ pub fn Machine.next_move(self, story: Story) -> Move uses nothing {
   move = match self {
     :skeptic => heaviest.skeptic(story)
     :librarian => heaviest.librarian(story)
+    :prosecutor => heaviest.prosecutor(story)
     :judge => runner_up.judge(story)
     :referee => runner_up.referee(story)
     :gambler => middle.gambler(story)

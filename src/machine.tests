@@ -2,11 +2,11 @@
 import ./level { Level, Row }
 import ./move { Side }
 import ./story { Contradiction }
-import ./testing/plans { Position, expect_true_progress }
+import ./testing/plans { Position, expect_plan_finished, expect_true_progress }
 
 // The lowest and highest scores of all the games that go on from this story. Each question has to
 // be a new one about the row, and each game has to end with weights that prove the machine right.
-// Only two machines ask what's already implied.
+// Only three machines ask what's already implied.
 fn score_range(machine: Machine, story: Story) -> (Int, Int) {
   match machine.next_move(story) {
     :announce(box) => {
@@ -23,7 +23,8 @@ fn score_range(machine: Machine, story: Story) -> (Int, Int) {
     }
     :ask(question, _) => {
       expect question.right < story.size and story.said(question.left, question.right) is none
-      expect machine is :skeptic | :auditor or not story.relates(question.left, question.right)
+      expect machine is :skeptic | :prosecutor | :auditor
+        or not story.relates(question.left, question.right)
       var lowest = Int.max_value(), highest = 0
       for side in Side.all {
         var next = story
@@ -56,6 +57,10 @@ test "the Librarian's worst case is binary insertion's" {
   expect score_ranges(:librarian) == [(6, 8), (10, 14), (16, 21)]
 }
 
+test "the Prosecutor can be made to ask 6, 11 and 16 questions" {
+  expect score_ranges(:prosecutor) == [(4, 6), (7, 11), (10, 16)]
+}
+
 test "the Judge needs one or two questions for each challenger" {
   set_time_limit(120s)
   expect score_ranges(:judge) == [(4, 7), (6, 11), (8, 15)]
@@ -82,7 +87,9 @@ test "the Detective needs far fewer questions at worst" {
 }
 
 fn expect_true_plans(level: Level, story: Story) {
-  :ask(question, progress) = level.machine.next_move(story) else return
+  :ask(question, progress) =
+    level.machine.next_move(story) else return expect_plan_finished(level, story.answers)
+
   expect_true_progress(Position { level, answers: story.answers, question }, progress)
   for side in Side.all {
     var next = story
@@ -96,4 +103,10 @@ test "each machine follows its plan, and its step and piles are true" {
   set_time_limit(120s)
   level = Level { machine: each(Machine.all), row: each(:short, :medium) }
   expect_true_plans(level, Story.new(level.row.size))
+}
+
+// The Prosecutor has only about a thousand.
+test "the Prosecutor follows its plan in every game of nine boxes too" {
+  set_time_limit(120s)
+  expect_true_plans(Level { machine: :prosecutor, row: :long }, Story.new(9))
 }

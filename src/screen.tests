@@ -168,7 +168,7 @@ fn expect_true_plan(player: Player) {
 // The place that the machine is after, where 1 is the heaviest.
 fn wanted_place(level: Level) -> Int {
   match level.machine {
-    :skeptic | :librarian => 1
+    :skeptic | :librarian | :prosecutor => 1
     :judge | :referee => 2
     :gambler | :auditor | :detective => [3, 4, 5][Int(level.row)]
   }

@@ -81,6 +81,10 @@ pub fn Story.implies(self, a: BoxId, b: BoxId) -> Bool { a != b and not @chains[
 
 pub fn Story.relates(self, a: BoxId, b: BoxId) -> Bool { @implies(a, b) or @implies(b, a) }
 
+// How many boxes are in a shortest chain from a down to b, counting both ends, or 0 if there's
+// none.
+pub fn Story.chain_size(self, a: BoxId, b: BoxId) -> Int { @chains[a][b].size }
+
 // The box's place, where 1 is the heaviest, if the answers leave no doubt about it.
 pub fn Story.certain_place(self, box: BoxId) -> Int? {
   if not @row().all(other => other == box or @relates(box, other)) { return none }

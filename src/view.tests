@@ -107,12 +107,12 @@ test "the plan pane marks the current step, and shows the machine's piles" {
 }
 
 test "the mark moves through the Judge's and the Referee's plans" {
-  judge = "m" + down + down + "\r"
+  judge = "m" + down.repeat(3) + "\r"
   expect screen_after(judge).contains("▶ Award gold and silver")
   expect screen_after(judge + "a").contains("▶ Weigh the next box against silver")
   expect screen_after(judge + "ac").contains("▶ If it wins, weigh it against gold")
 
-  referee = "m" + down.repeat(3) + "\r"
+  referee = "m" + down.repeat(4) + "\r"
   expect screen_after(referee + "bda").contains("▶ Hold a knockout")
   expect screen_after(referee + "bdaa").contains("▶ Play off the boxes")
 }
@@ -179,6 +179,15 @@ test "the menu labels its columns, says what each machine wants, and quotes the 
   for listed in Machine.all {
     expect menu.contains(listed.title.pad_end(16) + listed.goal.title)
   }
+}
+
+test "the menu has all eight machines, with the Prosecutor after the Librarian" {
+  menu = screen_after("m" + down + down)
+  names =
+    menu.lines().filter_map(line => line.cut_text("│ The ").1).map(rest => "{rest.cut(' ').0}")
+  expect names.join(" ") == "Skeptic Librarian Prosecutor Judge Referee Gambler Auditor Detective"
+  expect menu.contains("The Prosecutor  the heaviest          [-/6]       -/11        -/16 ")
+  expect menu.contains("“Just a few more questions, if you don't mind.”")
 }
 
 test "a level has a star only for its top score, whichever level is selected" {

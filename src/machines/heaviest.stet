@@ -47,3 +47,28 @@ pub fn librarian(story: Story) -> Move {
 
   :announce(shelf[0])
 }
+
+// The fewest boxes in a chain that the Prosecutor won't take on trust, counting both ends.
+const long_chain = 4
+
+// Finds the champion by neighbors and a play-off, and then asks about each box that's far below it.
+pub fn prosecutor(story: Story) -> Move {
+  row = story.row()
+  unbeaten = row.filter(box => story.count_heavier(box) == 0)
+  piles = [pile("Never lost", unbeaten)]
+  for at in 1..row.size {
+    (a, b) = (row[at - 1], row[at])
+    if story.said(a, b) is none { return ask(a, b, step: 1, piles: piles) }
+  }
+
+  if unbeaten is [a, b, ..] { return ask(a, b, step: 2, piles: piles) }
+
+  champion = unbeaten[0]
+  var farthest = champion
+  for box in row {
+    if story.chain_size(champion, box) > story.chain_size(champion, farthest) { farthest = box }
+  }
+
+  if story.chain_size(champion, farthest) < long_chain { return :announce(champion) }
+  ask(champion, farthest, step: 3, piles: piles)
+}

@@ -11,12 +11,21 @@ pub fn expect_true_progress(position: Position, progress: Progress) {
   match position.level.machine {
     :skeptic => expect_skeptic(position, progress)
     :librarian => expect_librarian(position, progress)
+    :prosecutor => expect_prosecutor(position, progress)
     :judge => expect_judge(position, progress)
     :referee => expect_referee(position, progress)
     :gambler => expect_gambler(position, progress)
     :auditor => expect_auditor(position, progress)
     :detective => expect_detective(position, progress)
   }
+}
+
+// The Prosecutor knows the heaviest box before its plan ends, so naming the right one isn't enough.
+pub fn expect_plan_finished(level: Level, answers: [Answer]) {
+  if level.machine is not :prosecutor { return }
+
+  row = model.row(level.row.size)
+  expect row.any(champion => row.all(box => model.distance(answers, champion, box) is some(0..=2)))
 }
 
 fn Position.row(self) -> List<BoxId> { model.row(@level.row.size) }
@@ -65,6 +74,25 @@ fn expect_librarian(position: Position, progress: Progress) {
     pile("Among", among),
     pile("Waiting", row[box + 1..]),
   ]
+}
+
+fn expect_prosecutor(position: Position, progress: Progress) {
+  (row, answers) = (position.row(), position.answers)
+  never_lost = row.filter(box => position.said_heavier(box).is_empty())
+  expect progress.piles == [pile("Never lost", never_lost)]
+
+  // It's only in step 3 that a question is already settled.
+  Question { left, right } = position.question
+  expect are_related(answers, left, right) == (progress.step == 3)
+  if answers.size < row.size - 1 {
+    expect position.asks(row[answers.size], row[answers.size + 1]) and progress.step == 1
+  } else if never_lost is [champion] {
+    sizes = row.map(box => 1 + (model.distance(answers, champion, box) else panic("it's unbeaten")))
+    longest = row.filter(box => sizes.all(size => size <= sizes[box]))
+    expect position.asks(champion, longest[0]) and sizes[longest[0]] >= 4 and progress.step == 3
+  } else {
+    expect position.asks(never_lost[0], never_lost[1]) and progress.step == 2
+  }
 }
 
 fn expect_judge(position: Position, progress: Progress) {

@@ -16,7 +16,8 @@ pub fn show(edit app: App, choice: Level) {
   ui.column(height: :fill, gap: 1, padding: (3, 1), () => {
     ui.label("T H E   U N H E L P F U L   O R A C L E", style: prize, align: :center)
     ui.text(introduction, align: :center)
-    ui.panel("Choose a machine", padding: (1, 1), () => {
+    ui.panel("Choose a machine", padding: (1, 0), () => {
+      ui.label("")
       sizes = Row.all.map(row => "{row.size} boxes ".pad_start(cell_width)).join("")
       ui.label("".pad_end(16) + "wants".pad_end(15) + sizes, style: faint)
       for machine in Machine.all {
