@@ -3,8 +3,9 @@ import ./story { Answer, BoxId }
 import ./testing/player { draw }
 import ./testing/refusal { read_refusal }
 
-// No game of today's levels is refused with more than three boxes, since there's always a shortcut.
-// So this puts the long way round in its place. It's here because only this module can set one.
+// The Prosecutor's games are short. This draws long chains whose answers are far apart on a long
+// tape, by putting the long way round in place of the Skeptic's shortcut. It's here because only
+// this module can set a refusal.
 test "a refusal's chain is drawn in full, however long it is" {
   champion = BoxId(each(2..9))
 

@@ -16,6 +16,13 @@ test "the screen is true throughout every game with five boxes" {
   player.explore(expect_true_screen)
 }
 
+// These have every long chain that a player can meet.
+test "the screen is true throughout every longer game against the Prosecutor" {
+  set_time_limit(120s)
+  var player = Player.new(Level { machine: :prosecutor, row: each(:medium, :long) })
+  player.explore(expect_true_screen)
+}
+
 test "the screen is true throughout a game of any level" (level: Level, seed: u64) {
   set_time_limit(120s)
   var player = Player.new(level)

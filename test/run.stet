@@ -6,6 +6,7 @@ import tasks
 import extra/tui
 
 const up = "\x1b[A"
+const down = "\x1b[B"
 const left = "\x1b[D"
 const right = "\x1b[C"
 
@@ -40,7 +41,14 @@ fn main() {
   terminal.add(right.repeat(35).bytes)
   wait_for(terminal, edit screen, "It needed 36 questions.")
   wait_for(terminal, edit screen, "I  98 kg")
-  terminal.add("q".bytes)
+
+  // The longest refusal there is, with Caps Lock on: the Prosecutor with nine boxes.
+  terminal.add("M{down}{down}\rABCDEFGHI".bytes)
+  wait_for(terminal, edit screen, "A  >  B  >  C  >  D  >  E  >  F  >  G  >  H  >  I")
+  wait_for(terminal, edit screen, "#1    #2    #3    #4    #5    #6    #7    #8")
+  terminal.add("R".bytes)
+  wait_for(terminal, edit screen, "Score 0 of a possible 16")
+  terminal.add("Q".bytes)
 
   // Read to the end, since it can't end while the terminal's buffer is full.
   while tasks.limit_waits(10s, () => terminal.next()) is not none {}

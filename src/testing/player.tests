@@ -115,6 +115,16 @@ fn Player.choose(edit self, side: Side) -> Bool {
   true
 }
 
+// Tries each of these answers, such as "A>B C>B", and expects each to be about the two boxes that
+// the machine is asking about.
+pub fn Player.say(edit self, answers: Str) {
+  for answer in answers.words() {
+    (heavier, lighter) = (box_named(answer[..1]), box_named(answer[2..]))
+    expect @question() == Question { left: min(heavier, lighter), right: max(heavier, lighter) }
+    _ = @choose(if heavier < lighter { :left } else { :right })
+  }
+}
+
 fn Player.note(edit self, answer: Answer) {
   @answers.push(answer)
   if @rewound.first() == answer { _ = @rewound.remove(0) } else { @rewound.clear() }
@@ -122,7 +132,7 @@ fn Player.note(edit self, answer: Answer) {
   if @question() is none { @best = max(@best else 0, @answers.size) }
 }
 
-fn Player.rewind(edit self) {
+pub fn Player.rewind(edit self) {
   @press(up)
   last = @answers.pop() else return
   @rewound.insert(0, last)

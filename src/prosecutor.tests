@@ -1,0 +1,75 @@
+// Whole games against the Prosecutor, played by the keys and read from a screen of 80 by 23.
+import ./level { Level, Row }
+import ./testing/player { Player }
+
+// Each answer is written as "A>B", and has to be about the two boxes that the machine asks about.
+fn player_after(row: Row, answers: Str) -> Player {
+  var player = Player.new(Level { machine: :prosecutor, row })
+  player.say(answers)
+  player
+}
+
+fn shows(player: Player, text: Str) -> Bool {
+  player.screen.any(line => line.text().contains(text))
+}
+
+fn expect_named(player: Player, name: Str, points: Int, has_star: Bool) {
+  expect shows(player, "“At last! {name} is the heaviest.”") and shows(player, "Score {points} of")
+  expect shows(player, "★") == has_star
+}
+
+test "a chain through all nine boxes is refused, and then shortened from its far end" {
+  var player = player_after(:long, "A>B B>C C>D D>E E>F F>G G>H H>I")
+  expect shows(player, "Which is heavier, A or I?") and shows(player, "▶ Cross-examine")
+  expect shows(player, "Your answers already settle this one.")
+
+  player.say("I>A")
+  expect shows(player, "Refused! I can't be heavier than A.") and shows(player, "Score 8 of")
+  expect shows(player, "A  >  B  >  C  >  D  >  E  >  F  >  G  >  H  >  I")
+  expect shows(player, "   #1    #2    #3    #4    #5    #6    #7    #8  ")
+
+  player.say("A>I A>H A>G A>F A>E A>D")
+  expect_named(player, "A", points: 14, has_star: false)
+}
+
+test "with one box that never lost and no long chain, the neighbors are enough" {
+  expect_named(player_after(:short, "B>A C>B C>D D>E"), "C", points: 4, has_star: false)
+}
+
+test "a chain can run through the play-off, and a rewind leaves the best score" {
+  var player = player_after(:short, "A>B B>C C>D E>D")
+  expect shows(player, "Which is heavier, A or E?") and shows(player, "▶ Weigh the two leftmost")
+  expect shows(player, "Never lost  A E  ")
+
+  player.say("E>A C>E")
+  expect shows(player, "Refused! C can't be heavier than E.")
+  expect shows(player, " E  >  A  >  B  >  C ") and shows(player, " #5    #1    #2 ")
+
+  player.say("E>C")
+  expect_named(player, "E", points: 6, has_star: true)
+
+  player.rewind()
+  player.rewind()
+  player.say("A>E")
+  expect_named(player, "A", points: 5, has_star: false)
+  expect shows(player, "best 6")
+}
+
+test "the leftmost of two far boxes is asked about, and that answer shortens the other's chain" {
+  player = player_after(:medium, "A>B B>C C>D D>E F>E G>F A>G A>D")
+  expect_named(player, "A", points: 8, has_star: false)
+}
+
+test "the cruelest game of seven boxes" {
+  player = player_after(:medium, "A>B C>B C>D E>D E>F G>F A>C E>A G>E G>B G>C")
+  expect_named(player, "G", points: 11, has_star: true)
+}
+
+test "the cruelest game of nine boxes, whose weights agree with all sixteen answers" {
+  player = player_after(:long, "A>B C>B C>D E>D E>F G>F G>H I>H A>C A>E G>A I>G I>D I>B I>C I>E")
+  expect_named(player, "I", points: 16, has_star: true)
+
+  weights = player.screen[5].text().words().filter_map(word => word.to_int())
+  expect player.answers.size == 16
+  expect player.answers.all(answer => weights[answer.heavier] > weights[answer.lighter])
+}
