@@ -9,6 +9,8 @@ pub table Row | size: RowSize {
   long        | 9
 }
 
+claim every row: Row { row.size % 2 == 1 }
+
 pub data Level { machine: Machine, row: Row }
 
 // The most questions that any story makes the machine ask.
