@@ -25,6 +25,10 @@ The letters work with Caps Lock on too.
 For a first try, press Enter, `b` and `c`. Then press `a`, which is refused, since you've said that
 C > B > A.
 
+The Skeptic, the Auditor and the Prosecutor ask questions that your answers already settle, so they're
+the ones that can catch you out. The first two lead to chains of three boxes, and the Prosecutor to
+chains of four to nine. For the longest, choose it with 9 boxes, press ← eight times, and then `i`.
+
 The left pane has the machine's plan. The right one has a line for each box, such as
 `BC > A > D  ··◆━·`: the boxes that must be heavier, those that must be lighter, and the places that
 it could still take, from heaviest to lightest. ◆ is the place that the machine is after.
@@ -42,6 +46,7 @@ it could still take, from heaviest to lightest. ◆ is the place that the machin
 - The machine's move depends only on the level and your story, and not on the rewound answers that
   wait on the tape. That a rewind leaves no other trace in the story is only tested.
 - No key ever loses or lowers a best score.
+- Every row has an odd number of boxes.
 
 Otherwise the proofs stop short of the screen: they cover neither which key does what nor anything
 that's drawn. They're about calls that return, so they don't show that a machine always has a move.
@@ -60,18 +65,19 @@ The compiler checks that it has no other input, and no state or randomness.
   right box, no pair is asked about twice, only the Skeptic, the Prosecutor and the Auditor ask
   what's already implied, and the top score is the one in the menu.
 - **Each machine's step, piles and next question,** in every game of five or seven boxes, and in random
-  games of nine.
-- **The game's screen,** after each key of every game of five boxes, and of random games of all
-  levels, with rewinds and replays. A test player keeps her own record of her answers, and judges by
-  it the goal, the score, the warning of a settled question, the refusal, both panes, the tape and the
-  weights. That includes which boxes are highlighted or marked as said, and that a box could take each
-  place that's shown.
-- **That a refusal's chain is a shortest one,** and how chains of three to nine boxes are drawn.
-  Today's levels only lead to chains of three, so a test puts the longer ones on the screen itself.
-- **What each key does,** in the forms that terminals usually send, at each point of one game of
-  nine boxes against each machine, and in the menu.
-- **By examples:** the menu, which games set a best score, windows of other sizes, and one whole game
-  on a real terminal.
+  games of nine. The Prosecutor's are tested in every game of nine too, as is when it stops.
+- **The game's screen at 80 by 23,** after each key of every game of five boxes, of every game against
+  the Prosecutor, and of random games of all levels, with rewinds and replays. A test player keeps her
+  own record of her answers, and judges by it the goal, the score, the warning of a settled question,
+  the refusal, both panes, the tape, the weights and the help line. That includes which boxes are
+  highlighted or marked as said, and that a box could take each place that's shown.
+- **That a refusal's chain is a shortest one, and is drawn whole with each answer's number,** in all
+  of those games. So that covers every chain that the Prosecutor leads to.
+- **That 80 by 23 shows all that 80 by 24 does,** after each key of random games of all levels.
+- **What each key does,** in the forms that terminals usually send and with Caps Lock on, at each
+  point of one game of nine boxes against each machine, and in the menu.
+- **By examples:** the menu, which games set a best score, windows of other sizes, and on a real
+  terminal, one whole game and the longest refusal.
 
 ## The code
 | In src/ | What it has |
@@ -81,4 +87,5 @@ The compiler checks that it has no other input, and no state or randomness.
 | level.stet, game.stet | The scores to aim for, answering and rewinding |
 | app.stet, view.stet, view/ | The menu's state, the keys and the screens |
 | screen.tests, testing/ | The test player, and the plain models that judge what she sees |
+| prosecutor.tests | Some whole games against the Prosecutor, written out |
 | keys.tests | What each key is meant to do, and the forms that it arrives in |
