@@ -10,13 +10,20 @@ None.
    long it is, I see all of it, with the number of each answer.
 3. The pane shows everything that my answers imply, and nothing that they don't.
 4. The revealed weights agree with every answer that I gave, and no two boxes weigh the same.
-5. The machine decides using only what I've told it. It never guesses: the box that it names is
-   right for all weights that fit my answers.
+5. The machine decides using only what I've told it, and learns nothing from hints or hindsight. It
+   never guesses: the box that it names is right for all weights that fit my answers.
 6. I score one point for each question that I answer, even if my earlier answers already imply it.
    Rewinding takes back exactly my last answer, with its point.
 7. The score that I'm told to aim for can be reached, and can't be beaten.
 8. Every row is odd, so that it has a middle box.
 9. A window of 80 by 23 hides nothing from me that I'd see at 80 by 24.
+10. Every reach that I'm shown can be reached and can't be beaten, and a finished game's costs add up
+    to just what it fell short by.
+11. A game in which I took a hint never sets a best score or earns a star.
+12. Without a hint, I'm shown nothing of what an answer costs until I've finished a game with it.
+
+A story's *reach* is the highest score that its game can still end on. An answer's *cost* is how far
+it lowered the reach, and a *slip* is an answer that cost something.
 
 ## Other rules
 - A refused answer costs nothing, and the same question stands.
@@ -32,9 +39,27 @@ None.
      of these has four boxes or more, counting both ends, it weighs the champion against that box, the
      leftmost if several tie, and looks again. Otherwise it names the champion.
 - Rewound answers stay on the tape for replaying until a different answer is given.
-- Only a finished game sets a best score. Best scores last until the program ends, as nothing is saved.
+- When a game ends, the result lists every slip in order, with its number and cost.
+- A cost stays known while its answer is on the tape, rewound or not, and the tape marks each known
+  slip with ✗. An answer that was dropped from the tape is new if it's given again.
+- "Last time you chose" adds that answer's cost if it's known, or that it cost nothing. A refusal, a
+  hint and the warning of a settled question come before it.
+- S rewinds to just before the latest known slip among the answers that stand, exactly as that many
+  presses of ↑ would. With no such slip, it does nothing.
+- At a question, ? shows the reach after each answer, or that one would be refused. This takes the
+  place of the advice, warning or refusal until I answer, am refused, rewind, replay or open the menu.
+  A key that does nothing, such as ↑ at no points, leaves it there.
+- Any hint makes the game *helped*, and the top line and the result say so. It stays helped through
+  rewinding, replaying, S and resuming from the menu. An earlier best stays. Hindsight isn't help.
+- R on a helped game, even at no points, starts a new game of that level, with an empty tape, and the
+  help line calls it "new game". On any other game, R keeps the tape.
+- The help line offers each key just when it works.
+- Only a finished game that wasn't helped sets a best score. Best scores last until the program ends,
+  as nothing is saved.
 - Leaving the menu on the same level resumes an unfinished game. Choosing another level drops it.
 - Everything fits in 80 by 23. In a window under 80 columns or under 23 rows the game still plays,
   with a warning that names 80×23.
-- Q, R and M do exactly what q, r and m do, so that every key works with Caps Lock on.
+- Each key is answered within a quarter of a second, on every level, and nothing is worked out at
+  the start.
+- Q, R, M and S do exactly what q, r, m and s do, so that every key works with Caps Lock on.
 - Esc and a key that follows it within 50 ms are read as Alt and that key, which does nothing.
