@@ -1,12 +1,16 @@
 import ./level { Row }
 import ./machine { Machine }
 
-// The final score of every game that goes on from this story. On the way, it expects each reach to
-// be one of the scores that are left, with none above it.
-fn final_scores(level: Level, story: Story) -> Set<Int> {
-  var scores = Set<Int>()
+// Every game that goes on from a story: the scores that they end on, and how many stories they
+// have.
+data Games { scores: Set<Int>, stories: Int }
+
+// Plays them all, without the book. On the way, it judges the reach of each story that leads to at
+// least this many.
+fn play_out(level: Level, story: Story, judged_from: Int) -> Games {
+  var games = Games { scores: Set(), stories: 1 }
   match level.machine.next_move(story) {
-    :announce(_) => _ = scores.add(story.answers.size)
+    :announce(_) => _ = games.scores.add(story.answers.size)
     :ask(question, _) => for side in Side.all {
       var next = story
       next.tell(question.answer(side)) catch Contradiction(_) {
@@ -14,17 +18,36 @@ fn final_scores(level: Level, story: Story) -> Set<Int> {
         continue
       }
 
-      scores.add_all(final_scores(level, next))
+      below = play_out(level, next, judged_from)
+      games.scores.add_all(below.scores)
+      games.stories += below.stories
     }
   }
 
-  reach = of(level, story)
-  expect scores.has(reach) and scores.all(score => score <= reach)
-  scores
+  // So no search is long, and no line of the book goes unjudged.
+  expect book.has(book_key(level, story)) == (games.stories > longest_search)
+  if games.stories >= judged_from {
+    reach = of(level, story)
+    expect games.scores.has(reach) and games.scores.all(score => score <= reach)
+  }
+
+  games
+}
+
+fn expect_true_reaches(level: Level, judged_from: Int) {
+  games = play_out(level, Story.new(level.row.size), judged_from)
+  expect games.scores.keys().max() == level.cruelest()
 }
 
 test "every reach with five or seven boxes can be reached, and can't be beaten" {
   set_time_limit(120s)
   level = Level { machine: each(Machine.all), row: each(Row.short, Row.medium) }
-  expect final_scores(level, Story.new(level.row.size)).keys().max() == level.cruelest()
+  expect_true_reaches(level, judged_from: 1)
+}
+
+// These are the whole book, and the longest searches. The shorter ones are parts of those.
+test "so can the early reaches with nine boxes" {
+  set_time_limit(120s)
+  level = Level { machine: each(Machine.all), row: :long }
+  expect_true_reaches(level, judged_from: longest_search / 2)
 }
