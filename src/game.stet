@@ -1,15 +1,18 @@
 // One game: the machine asks, and the player answers, rewinds and replays.
 import ./level { Level }
 import ./move { Move, Side }
+import ./reach
 import ./story { Answer, Contradiction, Story, Weights, certain_is_true, fits, is_chain }
 
 // `earlier` has the story as it was before each answer. `undone` has the answers that were rewound,
-// with the next one to replay at its end.
+// with the next one to replay at its end. The tape is the story's answers and then those, and
+// `costs` has the cost of each of its first answers, as far as a game with them has ended.
 pub type Game {
   pub readonly level: Level,
   pub readonly story: Story,
   earlier: List<Story> = [],
   pub readonly undone: List<Answer> = [],
+  pub readonly costs: List<Int> = [],
 }
   claim @story.size == @level.row.size and every story in @earlier { story.size == @story.size }
   claim @earlier.size == @story.answers.size
@@ -52,9 +55,30 @@ pub fn Game.answer(edit self, side: Side) {
   next.tell(answer)
   @earlier.push(replace(edit @story, next))
 
-  // The rewound answers only make sense for as long as she repeats them.
-  if @undone.pop() != answer { @undone.clear() }
+  // The rewound answers and their costs only make sense for as long as she repeats them.
+  if @undone.pop() != answer {
+    @undone.clear()
+    @costs.truncate(@earlier.size - 1)
+  }
+
+  if @move() is :announce(_) { @costs = hindsight(@level, @earlier, @costs) }
 }
+
+// How far each answer of a finished game lowered the reach, given the story before each of them. It
+// doesn't search again for the costs that are known.
+fn hindsight(level: Level, earlier: [Story], known: [Int]) -> List<Int> {
+  score = earlier.size
+  var costs = copy known.first_items(score - 1)
+  for story in earlier[costs.size + 1..] {
+    costs.push(level.cruelest() - costs.sum() - reach.of(level, story))
+  }
+
+  // After the last answer, the reach is the score.
+  costs + [level.cruelest() - costs.sum() - score]
+}
+
+// Whether the answer at this place on the tape is known to have cost something.
+pub fn Game.is_slip(self, at: Int) -> Bool { @costs.get(at) is some(cost) and cost > 0 }
 
 // Takes back the last answer, if there is one.
 pub fn Game.rewind(edit self) {

@@ -9,24 +9,20 @@ fn player_after(row: Row, answers: Str) -> Player {
   player
 }
 
-fn shows(player: Player, text: Str) -> Bool {
-  player.screen.any(line => line.text().contains(text))
-}
-
 fn expect_named(player: Player, name: Str, points: Int, has_star: Bool) {
-  expect shows(player, "“At last! {name} is the heaviest.”") and shows(player, "Score {points} of")
-  expect shows(player, "★") == has_star
+  expect player.shows("“At last! {name} is the heaviest.”") and player.shows("Score {points} of")
+  expect player.shows("★") == has_star
 }
 
 test "a chain through all nine boxes is refused, and then shortened from its far end" {
   var player = player_after(:long, "A>B B>C C>D D>E E>F F>G G>H H>I")
-  expect shows(player, "Which is heavier, A or I?") and shows(player, "▶ Cross-examine")
-  expect shows(player, "Your answers already settle this one.")
+  expect player.shows("Which is heavier, A or I?") and player.shows("▶ Cross-examine")
+  expect player.shows("Your answers already settle this one.")
 
   player.say("I>A")
-  expect shows(player, "Refused! I can't be heavier than A.") and shows(player, "Score 8 of")
-  expect shows(player, "A  >  B  >  C  >  D  >  E  >  F  >  G  >  H  >  I")
-  expect shows(player, "   #1    #2    #3    #4    #5    #6    #7    #8  ")
+  expect player.shows("Refused! I can't be heavier than A.") and player.shows("Score 8 of")
+  expect player.shows("A  >  B  >  C  >  D  >  E  >  F  >  G  >  H  >  I")
+  expect player.shows("   #1    #2    #3    #4    #5    #6    #7    #8  ")
 
   player.say("A>I A>H A>G A>F A>E A>D")
   expect_named(player, "A", points: 14, has_star: false)
@@ -38,12 +34,12 @@ test "with one box that never lost and no long chain, the neighbors are enough" 
 
 test "a chain can run through the play-off, and a rewind leaves the best score" {
   var player = player_after(:short, "A>B B>C C>D E>D")
-  expect shows(player, "Which is heavier, A or E?") and shows(player, "▶ Weigh the two leftmost")
-  expect shows(player, "Never lost  A E  ")
+  expect player.shows("Which is heavier, A or E?") and player.shows("▶ Weigh the two leftmost")
+  expect player.shows("Never lost  A E  ")
 
   player.say("E>A C>E")
-  expect shows(player, "Refused! C can't be heavier than E.")
-  expect shows(player, " E  >  A  >  B  >  C ") and shows(player, " #5    #1    #2 ")
+  expect player.shows("Refused! C can't be heavier than E.")
+  expect player.shows(" E  >  A  >  B  >  C ") and player.shows(" #5    #1    #2 ")
 
   player.say("E>C")
   expect_named(player, "E", points: 6, has_star: true)
@@ -52,7 +48,7 @@ test "a chain can run through the play-off, and a rewind leaves the best score" 
   player.rewind()
   player.say("A>E")
   expect_named(player, "A", points: 5, has_star: false)
-  expect shows(player, "best 6")
+  expect player.shows("best 6")
 }
 
 test "the leftmost of two far boxes is asked about, and that answer shortens the other's chain" {

@@ -2,13 +2,13 @@ import ./level { Row }
 import ./machine { Machine }
 
 // Every game that goes on from a story: the scores that they end on, and how many stories they
-// have.
-data Games { scores: Set<Int>, stories: Int }
+// have. `slips` is the most slips in one of them.
+data Games { scores: Set<Int>, stories: Int, slips: Int = 0 }
 
 // Plays them all, without the book. On the way, it judges the reach of each story that leads to at
 // least this many.
 fn play_out(level: Level, story: Story, judged_from: Int) -> Games {
-  var games = Games { scores: Set(), stories: 1 }
+  var games = Games { scores: Set(), stories: 1 }, branches = List<Games>()
   match level.machine.next_move(story) {
     :announce(_) => _ = games.scores.add(story.answers.size)
     :ask(question, _) => for side in Side.all {
@@ -21,7 +21,13 @@ fn play_out(level: Level, story: Story, judged_from: Int) -> Games {
       below = play_out(level, next, judged_from)
       games.scores.add_all(below.scores)
       games.stories += below.stories
+      branches.push(below)
     }
+  }
+
+  for below in branches {
+    is_slip = below.scores.keys().max() != games.scores.keys().max()
+    games.slips = max(games.slips, below.slips + Int(is_slip))
   }
 
   // So no search is long, and no line of the book goes unjudged.
@@ -37,6 +43,9 @@ fn play_out(level: Level, story: Story, judged_from: Int) -> Games {
 fn expect_true_reaches(level: Level, judged_from: Int) {
   games = play_out(level, Story.new(level.row.size), judged_from)
   expect games.scores.keys().max() == level.cruelest()
+
+  // The result's row has room for seven.
+  expect games.slips <= 7
 }
 
 test "every reach with five or seven boxes can be reached, and can't be beaten" {

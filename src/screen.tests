@@ -130,7 +130,14 @@ fn expect_true_advice(player: Player) {
   advice = if is_settled {
     "Your answers already settle this one. Don't contradict yourself!"
   } else if player.rewound.first() is some(before) {
-    "Last time you chose {letter(before.heavier)}. Would {letter(before.lighter)} be crueler?"
+    cost = match player.learned.get(before) {
+      none => ""
+      some(0) => ", which cost nothing"
+      some(1) => ", which cost 1 point"
+      some(points) => ", which cost {points} points"
+    }
+
+    "Last time you chose {letter(before.heavier)}{cost}. Would {letter(before.lighter)} be crueler?"
   } else if player.answers.last() is some(last) {
     "You said that {letter(last.heavier)} is heavier than {letter(last.lighter)}."
   } else {
@@ -234,7 +241,8 @@ fn expect_true_tape(player: Player) {
   expect player.rewound.is_empty() or numbers.has(score + 1)
   for at, number in numbers {
     entry = tape_entry(all[number - 1])
-    expect number == numbers[0] + at and tape.text().contains("#{number} {entry}")
+    mark = if player.learned.get(all[number - 1]) is some(cost) and cost != 0 { "✗" } else { " " }
+    expect number == numbers[0] + at and tape.text().contains("#{number} {entry}{mark}")
     expect tape.style_of(entry).strike == (number > score)
   }
 }
@@ -253,12 +261,19 @@ fn expect_true_ending(player: Player) {
   verdict = if shortfall == 0 {
     "★ Nobody could be less helpful."
   } else {
-    "Crueler answers would cost it {shortfall} more."
+    "Crueler answers would cost it {shortfall} more. Slips:"
   }
+
+  slips = player.slips()
+  expect slips.all(slip => slip.1 > 0) and slips.sum(slip => slip.1) == shortfall
+  listed = slips.map(((number, cost)) => "#{number} cost {cost}").join(", ")
 
   // The message's first row has the weights.
   expect shortfall >= 0
-    and message(player)[1..] == ["It needed {answers.size} questions. {verdict}", ""]
+    and message(player)[1..] == [
+      "It needed {answers.size} questions. {verdict}",
+      if slips.is_empty() { "" } else { "✗ {listed}" },
+    ]
   expect_true_weights(player)
 }
 

@@ -6,7 +6,8 @@ import extra/tui { Style }
 import ../app { App }
 import ../level { Level }
 import ../move { Question, Side }
-import ../story { Answer, BoxId }
+import ../reach
+import ../story { Answer, BoxId, Story }
 import ../view
 import ./model
 
@@ -59,7 +60,8 @@ pub fn draw(edit session: ui.Session, edit app: App) -> List<Line> {
 }
 
 // `rewound` has the answers that she took back, in the order that she gave them. `refused` is the
-// answer that her last key tried, if it contradicted the others.
+// answer that her last key tried, if it contradicted the others. `learned` has the cost of each
+// answer on the tape that she has finished a game with.
 pub type Player {
   app: App,
   session: ui.Session,
@@ -69,6 +71,7 @@ pub type Player {
   pub readonly rewound: List<Answer> = [],
   pub readonly refused: Answer? = none,
   pub readonly best: Int? = none,
+  pub readonly learned: Map<Answer, Int> = Map(),
 }
 
 // Chooses the level from the menu, and starts it.
@@ -98,7 +101,7 @@ pub fn Player.question(self) -> Question? {
 }
 
 // Presses this side's arrow. Returns whether the game ought to accept that answer.
-fn Player.choose(edit self, side: Side) -> Bool {
+pub fn Player.choose(edit self, side: Side) -> Bool {
   question = @question() else panic("the machine has finished")
   answer = match side {
     :left => Answer { heavier: question.left, lighter: question.right }
@@ -126,11 +129,45 @@ pub fn Player.say(edit self, answers: Str) {
 }
 
 fn Player.note(edit self, answer: Answer) {
+  if @rewound.first() == answer {
+    _ = @rewound.remove(0)
+  } else {
+    for dropped in @rewound { _ = @learned.swap_remove(dropped) }
+    @rewound.clear()
+  }
+
   @answers.push(answer)
-  if @rewound.first() == answer { _ = @rewound.remove(0) } else { @rewound.clear() }
   @refused = none
-  if @question() is none { @best = max(@best else 0, @answers.size) }
+  if @question() is not none { return }
+
+  @best = max(@best else 0, @answers.size)
+  for at, given in @answers {
+    if @learned.has(given) { continue }
+    @learned[given] = reach_of(@level, @answers[..at]) - reach_of(@level, @answers[..at + 1])
+  }
 }
+
+// reach.tests judges `reach.of` by playing every game.
+fn reach_of(level: Level, answers: [Answer]) -> Int {
+  var story = Story.new(level.row.size)
+  for answer in answers {
+    story.tell(answer) catch _ { panic("her answers agree") }
+  }
+
+  reach.of(level, story)
+}
+
+// The number and the cost of each known slip among the answers that stand.
+pub fn Player.slips(self) -> List<(Int, Int)> {
+  var slips = List<(Int, Int)>()
+  for at, answer in @answers {
+    if @learned.get(answer) is some(cost) and cost != 0 { slips.push((at + 1, cost)) }
+  }
+
+  slips
+}
+
+pub fn Player.shows(self, text: Str) -> Bool { @screen.any(line => line.text().contains(text)) }
 
 pub fn Player.rewind(edit self) {
   @press(up)
@@ -139,16 +176,22 @@ pub fn Player.rewind(edit self) {
   @refused = none
 }
 
-fn Player.restart(edit self) {
+pub fn Player.restart(edit self) {
   @press("r")
   @rewound = @answers + @rewound
   @answers.clear()
   @refused = none
 }
 
-fn Player.replay(edit self) {
+pub fn Player.replay(edit self) {
   @press(down)
   if @rewound.first() is some(answer) { @note(answer) }
+}
+
+// Opens the menu in the middle of a game, and closes it again.
+pub fn Player.resume_from_menu(edit self) {
+  @press("m\r")
+  @refused = none
 }
 
 // Plays every game that goes on from here, by trying both answers and rewinding. It checks the
@@ -166,16 +209,27 @@ pub fn Player.explore(edit self, check: fn(Player)) {
   }
 }
 
-// Answers, rewinds and replays at random until the machine has finished. It checks the screen after
-// each key.
+// Answers, rewinds and replays at random until the machine has finished twice, so that the second
+// time is played with hindsight. It checks the screen after each key.
 pub fn Player.wander(edit self, seed: u64, check: fn(Player)) {
   var rng = random.new(seed)
   check(self)
+  @wander_to_end(edit rng, check)
+  for _ in 0..=rng.below(@answers.size) {
+    @rewind()
+    check(self)
+  }
+
+  @wander_to_end(edit rng, check)
+}
+
+fn Player.wander_to_end(edit self, edit rng: random.Rng, check: fn(Player)) {
   while @question() is not none {
     match rng.below(50) {
       0 => @restart()
       1..=8 => @rewind()
       9..=20 => @replay()
+      21 => @resume_from_menu()
       else => _ = @choose(Side.all[rng.below(2)])
     }
 

@@ -11,6 +11,11 @@ pub const right = Style { color: :magenta, bold: true }
 pub const prize = Style { color: :yellow, bold: true }
 pub const alarm = Style { color: :red, bold: true }
 
+pub const slip = Style { color: :red }
+
+// A slip has a mark as well as a color.
+pub const slip_mark = "✗"
+
 pub fn run(text: Str, style: Style = plain) -> Run { Run { text, style } }
 
 pub fn name(box: BoxId) -> Char { Char('A' + u8(box)) }

@@ -5,7 +5,7 @@ import extra/tui { Frame, Run }
 import ../game { Game }
 import ../move { Move, Question }
 import ../story { Answer, BoxId, Chain, Story }
-import ./look { alarm, faint, name, plain, prize, run, strong }
+import ./look { alarm, faint, name, plain, prize, run, slip, slip_mark, strong }
 
 const box_pitch = 8
 
@@ -23,6 +23,7 @@ pub fn show(game: Game, move: Move, refusal: Chain) {
     :announce(_) => {
       show_weights(game.story, move)
       show_result(game)
+      show_slips(game)
     }
   })
 }
@@ -92,8 +93,15 @@ fn show_advice(game: Game, question: Question) {
   if game.story.relates(question.left, question.right) {
     centered([run("Your answers already settle this one. Don't contradict yourself!", prize)])
   } else if game.undone.last() is some(before) {
+    cost = match game.costs.get(game.score()) {
+      none => ""
+      some(0) => ", which cost nothing"
+      some(points) => ", which cost {points.with_noun("point", "points")}"
+    }
+
     centered([
-      run("Last time you chose {name(before.heavier)}. Would {name(before.lighter)} be crueler?"),
+      run("Last time you chose {name(before.heavier)}{cost}. "),
+      run("Would {name(before.lighter)} be crueler?"),
     ])
   } else if game.story.answers.last() is some(last) {
     centered([
@@ -122,7 +130,17 @@ fn show_result(game: Game) {
     if shortfall == 0 {
       run("★ Nobody could be less helpful.", prize)
     } else {
-      run("Crueler answers would cost it {shortfall} more.")
+      run("Crueler answers would cost it {shortfall} more. Slips:")
     },
   ])
+}
+
+// The heading is on the row above, since seven slips fill this one. No game has more.
+fn show_slips(game: Game) {
+  var slips = List<Text>()
+  for at, cost in game.costs {
+    if game.is_slip(at) { slips.push("#{at + 1} cost {cost}") }
+  }
+
+  if not slips.is_empty() { centered([run("{slip_mark} {slips.join(", ")}", slip)]) }
 }

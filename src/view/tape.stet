@@ -1,9 +1,9 @@
-// A line of the answers so far, followed by any that were rewound.
+// A line of the answers so far, followed by any that were rewound. Known slips are marked.
 import extra/term_ui as ui
 import extra/tui { Run, Style }
 import ../game { Game }
 import ../story { Chain }
-import ./look { alarm, faint, name, plain, run, strong }
+import ./look { alarm, faint, name, plain, run, slip, slip_mark, strong }
 
 const entry_width = 9
 const rewound = Style { dim: true, strike: true }
@@ -12,9 +12,9 @@ pub fn show(game: Game, refusal: Chain) {
   answers = game.story.answers + game.undone.reversed()
   ui.with_size(height: :fixed(1), (columns, _) => {
     // The tape scrolls so as to show the last answer, and two rewound ones after it.
-    slots = max((columns - 1) / entry_width, 1)
+    slots = max((columns - 2) / entry_width, 1)
     first = max(min(game.score() + 2, answers.size) - slots, 0)
-    var runs: List<Run> = [run(if first > 0 { "…" } else { " " }, faint)]
+    var runs: List<Run> = [run(if first > 0 { "… " } else { "  " }, faint)]
     for at in first..min(first + slots, answers.size) {
       answer = answers[at]
       style = if at >= game.score() {
@@ -28,9 +28,10 @@ pub fn show(game: Game, refusal: Chain) {
         plain
       }
 
-      runs.push(run(if at == game.score() { " │" } else { "  " }))
+      runs.push(run(if at == game.score() { "│" } else { " " }))
       runs.push(run("#{at + 1} ".pad_start(4), faint))
       runs.push(run("{name(answer.heavier)}>{name(answer.lighter)}", style))
+      runs.push(if game.is_slip(at) { run(slip_mark, slip) } else { run(" ") })
     }
 
     ui.styled_text(runs, wraps: false)
