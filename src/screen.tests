@@ -95,11 +95,11 @@ fn expect_true_question(player: Player) {
 fn expect_true_help(player: Player) {
   var help = ""
   if player.question() is some(question) {
-    help.add("left choose {letter(question.left)}  right choose {letter(question.right)}  ")
+    help.add("← {letter(question.left)}  → {letter(question.right)}  ")
   }
 
-  if not player.answers.is_empty() { help.add("up rewind  r restart  ") }
-  if not player.rewound.is_empty() { help.add("down replay  ") }
+  if not player.answers.is_empty() { help.add("↑ rewind  r restart  ") }
+  if not player.rewound.is_empty() { help.add("↓ replay  ") }
   expect player.screen[22].text().trim_end() == help + "m menu  q quit"
 }
 

@@ -1,5 +1,6 @@
 // What the screen shows, and what each key does.
 import extra/term_ui as ui
+import extra/tui { Key }
 import ./app { App, keeps_best }
 import ./game { Game }
 import ./move { Move, Side }
@@ -83,8 +84,8 @@ fn answer_keys(edit app: App, move: Move) {
   :ask(question, _) = move else return
   for side in Side.all {
     letter = name(question.answer(side).heavier)
-    if ui.is_pressed(if side is :left { :left } else { :right }, help: "choose {letter}")
-        or is_letter_pressed(letter) {
+    (key, arrow): (Key, Char) = if side is :left { (:left, '←') } else { (:right, '→') }
+    if is_arrow_pressed(key, arrow, help: "{letter}") or is_letter_pressed(letter) {
       app.answer(side)
     }
   }
@@ -94,11 +95,20 @@ fn rewind_keys(edit app: App) {
   claim keeps_best(old app, app)
 
   if app.game.score() > 0 {
-    if ui.is_pressed(:up, help: "rewind") or is_backspace_pressed() { app.rewind() }
+    if is_arrow_pressed(:up, '↑', help: "rewind") or is_backspace_pressed() { app.rewind() }
     if is_letter_pressed('r', help: "restart") { app.rewind_all() }
   }
 
-  if not app.game.undone.is_empty() and ui.is_pressed(:down, help: "replay") { app.replay() }
+  if not app.game.undone.is_empty() and is_arrow_pressed(:down, '↓', help: "replay") {
+    app.replay()
+  }
+}
+
+// The help line has no room for the arrows' names, so each is listed as if it were its symbol's
+// key.
+fn is_arrow_pressed(key: Key, symbol: Char, help: Str) -> Bool {
+  _ = ui.is_pressed(:char(symbol), help: help)
+  ui.is_pressed(key)
 }
 
 // Either case counts, since Caps Lock may be on. The help lists only the small letter.
