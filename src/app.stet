@@ -78,7 +78,14 @@ pub fn App.rewind_all(edit self) {
   claim @game.story.answers.is_empty()
 
   @refusal.clear()
-  @game.rewind_all()
+  @game.rewind_to(0)
+}
+
+// Rewinds to just before the latest known slip, if there is one.
+pub fn App.rewind_to_slip(edit self) {
+  at = @game.last_slip() else return
+  @refusal.clear()
+  @game.rewind_to(at)
 }
 
 pub fn App.replay(edit self) {

@@ -80,6 +80,11 @@ fn hindsight(level: Level, earlier: [Story], known: [Int]) -> List<Int> {
 // Whether the answer at this place on the tape is known to have cost something.
 pub fn Game.is_slip(self, at: Int) -> Bool { @costs.get(at) is some(cost) and cost > 0 }
 
+// The place of the latest known slip among the answers that stand.
+pub fn Game.last_slip(self) -> Size? {
+  @costs.first_items(@score()).find_last_where(cost => cost > 0)
+}
+
 // Takes back the last answer, if there is one.
 pub fn Game.rewind(edit self) {
   claim @story.answers == (old @story).answers[..max((old self).score() - 1, 0)]
@@ -89,10 +94,11 @@ pub fn Game.rewind(edit self) {
   @undone.push(last)
 }
 
-pub fn Game.rewind_all(edit self) {
-  claim @score() == 0
+// Takes back all but this many answers.
+pub fn Game.rewind_to(edit self, count: Size) {
+  claim @story.answers == (old @story).answers[..min(count, (old self).score())]
 
-  while @score() > 0 { @rewind() }
+  while @score() > count { @rewind() }
 }
 
 // Gives the answer that was last rewound again, if there is one.

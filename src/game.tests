@@ -19,7 +19,7 @@ test "there's nothing to answer once the machine has finished" {
 
 test "rewound answers can be replayed until a different one is given" {
   var game = skeptic_after([:left, :left, :right])
-  game.rewind_all()
+  game.rewind_to(0)
   game.replay()
   game.answer(:left)
   expect game.score() == 2 and game.undone == [Answer { heavier: 3, lighter: 0 }]
@@ -35,7 +35,7 @@ test "rewinding leaves no trace on the story or the machine" (level: Level, acti
     match action {
       :answer(side) => game.answer(side) catch Contradiction(_) {}
       :rewind => game.rewind()
-      :rewind_all => game.rewind_all()
+      :rewind_all => game.rewind_to(0)
       :replay => game.replay()
     }
   }

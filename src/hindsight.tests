@@ -17,6 +17,75 @@ fn expect_result(player: Player, points: Int, slips: Str) {
 
 fn shows_any_cost(player: Player) -> Bool { player.shows("cost") or player.shows("✗") }
 
+fn expect_no_slip_to_go_to(edit player: Player) {
+  before = copy player.screen
+  player.rewind_to_slip()
+  expect player.screen == before
+}
+
+// The score after each of this many presses of S.
+fn scores_after_s(edit player: Player, presses: Int) -> List<Int> {
+  List.filled_by(presses, _ => {
+    player.rewind_to_slip()
+    player.screen[0].text().cut_text("Score ").1?.cut(' ').0.to_int() else panic("it has no score")
+  })
+}
+
+test "S goes back to the one slip, and the other answer earns the star" {
+  var player = player_after(:prosecutor, "A>B B>C C>D E>D A>E")
+  expect_result(player, 5, "#5 cost 1")
+  expect scores_after_s(edit player, 1) == [4]
+  expect player.shows("A or E?") and player.shows("Last time you chose A, which cost 1 point.")
+
+  player.say("E>A E>C")
+  expect player.shows("It needed 6 questions. ★") and not shows_any_cost(player)
+  expect_no_slip_to_go_to(edit player)
+}
+
+test "S goes back one slip at a time, and replaying brings back the result" {
+  var player = player_after(:skeptic, "A>B A>C A>D")
+  expect_no_slip_to_go_to(edit player)
+  player.say("A>E")
+  ending = copy player.screen
+  expect scores_after_s(edit player, 3) == [3, 2, 1]
+  expect_no_slip_to_go_to(edit player)
+
+  player.rewind()
+  expect player.shows("Last time you chose A, which cost nothing.")
+  for _ in 0..4 { player.replay() }
+  expect player.screen == ending and player.shows("best 4")
+}
+
+test "a different answer keeps the costs before it, and hides its own" {
+  var player = player_after(:skeptic, "A>B A>C A>D A>E")
+  expect scores_after_s(edit player, 2) == [3, 2]
+  player.say("D>A")
+  expect player.shows("#1 A>B   #2 A>C✗  #3 D>A ")
+  expect scores_after_s(edit player, 1) == [1]
+
+  player.say("C>A C>B C>D")
+  expect not shows_any_cost(player)
+  expect_no_slip_to_go_to(edit player)
+  player.say("C>E")
+  expect_result(player, 5, "#4 cost 2, #5 cost 3")
+}
+
+test "a warning and a refusal come before the last choice, and S clears a refusal" {
+  var player = player_after(:skeptic, "A>B C>A C>B C>D C>E")
+  player.restart()
+  player.say("A>B C>A")
+  expect player.shows("already settle") and not player.shows("Last time")
+  player.say("B>C")
+  expect player.shows("Refused!") and not player.shows("Last time")
+  expect_no_slip_to_go_to(edit player)
+
+  player = player_after(:skeptic, "A>B A>C A>D A>E")
+  expect scores_after_s(edit player, 2) == [3, 2]
+  player.say("D>A B>D")
+  expect player.shows("Refused!")
+  expect scores_after_s(edit player, 1) == [1] and not player.shows("Refused!")
+}
+
 test "no cost is shown until the game ends, and then each slip is listed and marked" {
   var player = player_after(:skeptic, "A>B A>C A>D")
   expect not shows_any_cost(player)

@@ -7,10 +7,10 @@ import ./story { BoxId, max_boxes }
 import ./testing/model
 import ./testing/player { draw, letter }
 
-type Key = left | right | up | down | backspace | enter | escape | r | m | q | box(BoxId)
+type Key = left | right | up | down | backspace | enter | escape | r | s | m | q | box(BoxId)
 
 fn all_keys() -> List<Key> {
-  named: List<Key> = [:left, :right, :up, :down, :backspace, :enter, :escape, :r, :m, :q]
+  named: List<Key> = [:left, :right, :up, :down, :backspace, :enter, :escape, :r, :s, :m, :q]
   named + model.row(max_boxes).map(box => Key.box(box))
 }
 
@@ -26,6 +26,7 @@ fn Key.forms(self) -> List<Text> {
     :enter => ["\r", "\x1bOM"]
     :escape => ["\x1b"]
     :r => ["r", "R"]
+    :s => ["s", "S"]
     :m => ["m", "M"]
     :q => ["q", "Q"]
     :box(box) => [letter(box), letter(box).lower_ascii()]
@@ -43,6 +44,9 @@ fn apply_in_game(edit app: App, key: Key) {
     :up | :backspace => app.rewind()
     :down => app.replay()
     :r => app.rewind_all()
+    :s => if app.game.last_slip() is some(at) {
+      for _ in at..app.game.score() { app.rewind() }
+    }
     :m | :escape => app.open_menu()
     :enter | :q => {}
   }
@@ -55,7 +59,7 @@ fn apply_in_menu(edit app: App, key: Key) {
     :up => app.move_choice(machines: -1)
     :down => app.move_choice(machines: 1)
     :enter => app.play()
-    :box(_) | :backspace | :escape | :r | :m | :q => {}
+    :box(_) | :backspace | :escape | :r | :s | :m | :q => {}
   }
 }
 

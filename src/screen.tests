@@ -100,6 +100,7 @@ fn expect_true_help(player: Player) {
 
   if not player.answers.is_empty() { help.add("↑ rewind  r restart  ") }
   if not player.rewound.is_empty() { help.add("↓ replay  ") }
+  if not player.slips().is_empty() { help.add("s back to slip  ") }
   expect player.screen[22].text().trim_end() == help + "m menu  q quit"
 }
 

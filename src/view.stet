@@ -102,6 +102,10 @@ fn rewind_keys(edit app: App) {
   if not app.game.undone.is_empty() and is_arrow_pressed(:down, '↓', help: "replay") {
     app.replay()
   }
+
+  if app.game.last_slip() is not none and is_letter_pressed('s', help: "back to slip") {
+    app.rewind_to_slip()
+  }
 }
 
 // The help line has no room for the arrows' names, so each is listed as if it were its symbol's

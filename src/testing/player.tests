@@ -171,6 +171,16 @@ pub fn Player.shows(self, text: Str) -> Bool { @screen.any(line => line.text().c
 
 pub fn Player.rewind(edit self) {
   @press(up)
+  @take_back()
+}
+
+pub fn Player.rewind_to_slip(edit self) {
+  @press("s")
+  (number, _) = @slips().last() else return
+  while @answers.size >= number { @take_back() }
+}
+
+fn Player.take_back(edit self) {
   last = @answers.pop() else return
   @rewound.insert(0, last)
   @refused = none
@@ -230,6 +240,7 @@ fn Player.wander_to_end(edit self, edit rng: random.Rng, check: fn(Player)) {
       1..=8 => @rewind()
       9..=20 => @replay()
       21 => @resume_from_menu()
+      22 => @rewind_to_slip()
       else => _ = @choose(Side.all[rng.below(2)])
     }
 
