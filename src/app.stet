@@ -1,5 +1,5 @@
 // The state of the interface, and what the player can do to it. It knows nothing about the screen.
-import ./game { Game }
+import ./game { Game, Hint }
 import ./level { Level, Row }
 import ./machine { Machine }
 import ./move { Side }
@@ -9,9 +9,11 @@ pub type App {
   pub readonly game: Game,
   // Why the last answer was refused, or empty if it wasn't.
   pub readonly refusal: Chain = [],
+  // The hint that's showing, if she asked for one at this question.
+  pub readonly hint: Hint? = none,
   // The level that's selected in the menu, or none if the menu is closed.
   pub readonly choice: Level?,
-  // The best score of the games that were finished, for each level.
+  // The best score of the games that were finished without help, for each level.
   pub readonly best: Map<Level, Int> = Map(),
 }
   // A refusal never outlives the answers that it quotes.
@@ -31,7 +33,16 @@ pub fn App.new() -> App {
   App { game: Game.new(first), choice: first }
 }
 
-pub fn App.open_menu(edit self) { @choice = @game.level }
+// Takes away the refusal or the hint.
+fn App.clear_message(edit self) {
+  @refusal.clear()
+  @hint = none
+}
+
+pub fn App.open_menu(edit self) {
+  @hint = none
+  @choice = @game.level
+}
 
 // Moves the menu's selection, which wraps around at the ends.
 pub fn App.move_choice(edit self, machines: Int = 0, rows: Int = 0) {
@@ -43,8 +54,8 @@ pub fn App.move_choice(edit self, machines: Int = 0, rows: Int = 0) {
 // Closes the menu. A game that's under way carries on if its level is the one that's selected.
 pub fn App.play(edit self) {
   level = @choice.take() else return
+  @clear_message()
   if level != @game.level or @game.move() is :announce(_) { @game = Game.new(level) }
-  @refusal.clear()
 }
 
 pub fn App.answer(edit self, side: Side) {
@@ -53,42 +64,47 @@ pub fn App.answer(edit self, side: Side) {
     answer = question.answer(side)
     if (old @game).story.implies(answer.lighter, answer.heavier) {
       is_chain(@game.story.answers, @refusal, answer.lighter, answer.heavier)
-        and identical(self, App { ..old self, refusal: @refusal })
+        and identical(self, App { ..old self, refusal: @refusal, hint: none })
     } else {
       @refusal.is_empty() and @game.story.answers == (old @game).story.answers + [answer]
     }
   }
 
-  @refusal.clear()
+  @clear_message()
   @game.answer(side) catch contradiction { @refusal = contradiction.chain }
-  if @game.move() is :announce(_) {
+  if @game.move() is :announce(_) and not @game.is_helped {
     edit best = @best.get_or_insert(@game.level, 0)
     best = max(best, @game.score())
   }
 }
 
+pub fn App.take_hint(edit self) {
+  @clear_message()
+  @hint = @game.take_hint()
+}
+
 pub fn App.rewind(edit self) {
   claim @game.story.answers == (old @game).story.answers[..max((old @game).score() - 1, 0)]
 
-  @refusal.clear()
+  @clear_message()
   @game.rewind()
 }
 
 pub fn App.rewind_all(edit self) {
   claim @game.story.answers.is_empty()
 
-  @refusal.clear()
+  @clear_message()
   @game.rewind_to(0)
 }
 
 // Rewinds to just before the latest known slip, if there is one.
 pub fn App.rewind_to_slip(edit self) {
   at = @game.last_slip() else return
-  @refusal.clear()
+  @clear_message()
   @game.rewind_to(at)
 }
 
 pub fn App.replay(edit self) {
-  @refusal.clear()
+  @clear_message()
   @game.replay()
 }

@@ -13,11 +13,15 @@ pub type Game {
   earlier: List<Story> = [],
   pub readonly undone: List<Answer> = [],
   pub readonly costs: List<Int> = [],
+  pub readonly is_helped: Bool = false,
 }
   claim @story.size == @level.row.size and every story in @earlier { story.size == @story.size }
   claim @earlier.size == @story.answers.size
   claim every count, story in @earlier { story.answers == @story.answers[..count] }
   claim every method { @level == old @level }
+
+// The reach after choosing each side, or none for a side that would be refused.
+pub data Hint { left: Int?, right: Int? }
 
 pub fn Game.new(level: Level) -> Game {
   claim result.score() == 0
@@ -83,6 +87,16 @@ pub fn Game.is_slip(self, at: Int) -> Bool { @costs.get(at) is some(cost) and co
 // The place of the latest known slip among the answers that stand.
 pub fn Game.last_slip(self) -> Size? {
   @costs.first_items(@score()).find_last_where(cost => cost > 0)
+}
+
+// Looks ahead, which makes the game helped. There's no hint once the machine has finished.
+pub fn Game.take_hint(edit self) -> Hint? {
+  :ask(question, _) = @move() else return none
+  @is_helped = true
+  Hint {
+    left: reach.after(@level, @story, question.answer(:left)),
+    right: reach.after(@level, @story, question.answer(:right)),
+  }
 }
 
 // Takes back the last answer, if there is one.

@@ -7,10 +7,10 @@ import ./story { BoxId, max_boxes }
 import ./testing/model
 import ./testing/player { draw, letter }
 
-type Key = left | right | up | down | backspace | enter | escape | r | s | m | q | box(BoxId)
+type Key = left | right | up | down | backspace | enter | escape | r | s | m | q | hint | box(BoxId)
 
 fn all_keys() -> List<Key> {
-  named: List<Key> = [:left, :right, :up, :down, :backspace, :enter, :escape, :r, :s, :m, :q]
+  named: List<Key> = [:left, :right, :up, :down, :backspace, :enter, :escape, :r, :s, :m, :q, :hint]
   named + model.row(max_boxes).map(box => Key.box(box))
 }
 
@@ -29,6 +29,7 @@ fn Key.forms(self) -> List<Text> {
     :s => ["s", "S"]
     :m => ["m", "M"]
     :q => ["q", "Q"]
+    :hint => ["?"]
     :box(box) => [letter(box), letter(box).lower_ascii()]
   }
 }
@@ -47,6 +48,7 @@ fn apply_in_game(edit app: App, key: Key) {
     :s => if app.game.last_slip() is some(at) {
       for _ in at..app.game.score() { app.rewind() }
     }
+    :hint => app.take_hint()
     :m | :escape => app.open_menu()
     :enter | :q => {}
   }
@@ -59,7 +61,7 @@ fn apply_in_menu(edit app: App, key: Key) {
     :up => app.move_choice(machines: -1)
     :down => app.move_choice(machines: 1)
     :enter => app.play()
-    :box(_) | :backspace | :escape | :r | :s | :m | :q => {}
+    :box(_) | :backspace | :escape | :r | :s | :m | :q | :hint => {}
   }
 }
 

@@ -2,11 +2,11 @@
 // answers.
 import ./level { Level }
 import ./machine { Machine }
-import ./move { Pile, Progress, pile }
+import ./move { Pile, Progress, Question, pile }
 import ./story { Answer, BoxId }
 import ./testing/model
 import ./testing/plans { Position, expect_true_progress }
-import ./testing/player { Line, Player, box_named, letter }
+import ./testing/player { Line, Player, box_named, letter, reach_of }
 import ./testing/refusal { read_refusal }
 import ./view/look { alarm }
 
@@ -14,6 +14,12 @@ test "the screen is true throughout every game with five boxes" {
   set_time_limit(120s)
   var player = Player.new(Level { machine: each(Machine.all), row: :short })
   player.explore(expect_true_screen)
+}
+
+test "so is each hint in those games, and each helped ending" {
+  set_time_limit(120s)
+  var player = Player.new(Level { machine: each(Machine.all), row: :short })
+  player.explore(expect_true_screen, takes_hints: true)
 }
 
 // These have every long chain that a player can meet.
@@ -55,6 +61,7 @@ fn expect_true_screen(player: Player) {
   expect_true_goal(player)
   expect_true_score(player)
   expect_true_refusal(player)
+  expect_true_hint(player)
   expect_true_advice(player)
   expect_true_plan(player)
   expect_true_implications(player)
@@ -73,6 +80,7 @@ fn expect_true_score(player: Player) {
   best = if player.best is some(points) { ", best {points}" } else { "" }
   score = " Score {player.answers.size} of a possible {player.level.cruelest()}{best}"
   expect player.screen[0].text().ends_with(score)
+  expect player.screen[0].text().contains(" Helped ·{score}") == player.is_helped
 }
 
 // Each arrow is under the box that its key chooses, and no weight is given away.
@@ -101,6 +109,7 @@ fn expect_true_help(player: Player) {
   if not player.answers.is_empty() { help.add("↑ rewind  r restart  ") }
   if not player.rewound.is_empty() { help.add("↓ replay  ") }
   if not player.slips().is_empty() { help.add("s back to slip  ") }
+  if player.question() is not none { help.add("? hint  ") }
   expect player.screen[22].text().trim_end() == help + "m menu  q quit"
 }
 
@@ -122,9 +131,26 @@ fn expect_true_refusal(player: Player) {
   }
 }
 
+fn expect_true_hint(player: Player) {
+  if not player.is_reading_hint { return }
+
+  Question { left, right } = player.question() else panic("a hint is about a question")
+  outlooks = [(left, right), (right, left)].map(((heavier, lighter)) => {
+    if model.follows(player.answers, lighter, heavier) {
+      return "Choosing {letter(heavier)} would be refused."
+    }
+
+    points = reach_of(player.level, player.answers + [Answer { heavier, lighter }])
+    "Choosing {letter(heavier)} can reach {points}."
+  })
+
+  expect message(player)
+    == ["", "Hint: the highest score that you could still end on", outlooks.join("   ")]
+}
+
 fn expect_true_advice(player: Player) {
   question = player.question() else return
-  if player.refused is not none { return }
+  if player.refused is not none or player.is_reading_hint { return }
 
   is_settled = model.follows(player.answers, question.left, question.right)
     or model.follows(player.answers, question.right, question.left)
@@ -259,7 +285,10 @@ fn expect_true_ending(player: Player) {
   expect model.possible_places(answers, level.row.size)[box_named(name)] == [wanted_place(level)]
 
   shortfall = level.cruelest() - answers.size
-  verdict = if shortfall == 0 {
+  help = if player.is_helped { ", with help" } else { "" }
+  verdict = if shortfall == 0 and player.is_helped {
+    "That's the most, but help earns no star."
+  } else if shortfall == 0 {
     "★ Nobody could be less helpful."
   } else {
     "Crueler answers would cost it {shortfall} more. Slips:"
@@ -272,7 +301,7 @@ fn expect_true_ending(player: Player) {
   // The message's first row has the weights.
   expect shortfall >= 0
     and message(player)[1..] == [
-      "It needed {answers.size} questions. {verdict}",
+      "It needed {answers.size} questions{help}. {verdict}",
       if slips.is_empty() { "" } else { "✗ {listed}" },
     ]
   expect_true_weights(player)

@@ -41,7 +41,7 @@ fn show_game(edit app: App) {
 
   move = app.game.move()
   header(app.game, app.best.get(app.game.level))
-  stage.show(app.game, move, app.refusal)
+  stage.show(app.game, move, app.refusal, app.hint)
   ui.row(height: :fill, () => {
     match move {
       :ask(_, progress) => plan.show(app.game.level.machine, move, progress)
@@ -54,6 +54,7 @@ fn show_game(edit app: App) {
   tape.show(app.game, app.refusal)
   answer_keys(edit app, move)
   rewind_keys(edit app)
+  if move is :ask(_, _) and ui.is_pressed(:char('?'), help: "hint") { app.take_hint() }
   if is_letter_pressed('m', help: "menu") or ui.is_pressed(:escape) { app.open_menu() }
 }
 
@@ -67,6 +68,7 @@ fn header(game: Game, best: Int?) {
     )
     ui.styled_text(
       runs: [
+        run(if game.is_helped { "Helped · " } else { "" }, strong),
         run("Score "),
         run("{game.score()}", prize),
         run(" of a possible {game.level.cruelest()}", faint),

@@ -80,9 +80,9 @@ test "a game can be played, restarted and left with Caps Lock on" {
 }
 
 test "the help offers a rewind or a replay only when there's one to make" {
-  expect screen_after("").contains("← A  → B  m menu  q quit")
-  expect screen_after("b").contains("← B  → C  ↑ rewind  r restart  m menu  q quit")
-  expect screen_after("br").contains("← A  → B  ↓ replay  m menu  q quit")
+  expect screen_after("").contains("← A  → B  ? hint  m menu  q quit")
+  expect screen_after("b").contains("← B  → C  ↑ rewind  r restart  ? hint  m menu  q quit")
+  expect screen_after("br").contains("← A  → B  ↓ replay  ? hint  m menu  q quit")
 }
 
 test "a rewind clears a refusal" { expect not screen_after("bca" + up).contains("Refused") }

@@ -71,6 +71,8 @@ pub type Player {
   pub readonly rewound: List<Answer> = [],
   pub readonly refused: Answer? = none,
   pub readonly best: Int? = none,
+  pub readonly is_helped: Bool = false,
+  pub readonly is_reading_hint: Bool = false,
   pub readonly learned: Map<Answer, Int> = Map(),
 }
 
@@ -81,7 +83,7 @@ pub fn Player.new(level: Level) -> Player {
   player
 }
 
-fn Player.press(edit self, keys: Str) {
+pub fn Player.press(edit self, keys: Str) {
   @session.send_keys(keys)
   @screen = draw(edit @session, edit @app)
 }
@@ -111,6 +113,7 @@ pub fn Player.choose(edit self, side: Side) -> Bool {
   @press(if side is :left { left } else { right })
   if model.follows(@answers, answer.lighter, answer.heavier) {
     @refused = answer
+    @is_reading_hint = false
     return false
   }
 
@@ -137,10 +140,10 @@ fn Player.note(edit self, answer: Answer) {
   }
 
   @answers.push(answer)
-  @refused = none
+  @clear_message()
   if @question() is not none { return }
 
-  @best = max(@best else 0, @answers.size)
+  if not @is_helped { @best = max(@best else 0, @answers.size) }
   for at, given in @answers {
     if @learned.has(given) { continue }
     @learned[given] = reach_of(@level, @answers[..at]) - reach_of(@level, @answers[..at + 1])
@@ -148,7 +151,7 @@ fn Player.note(edit self, answer: Answer) {
 }
 
 // reach.tests judges `reach.of` by playing every game.
-fn reach_of(level: Level, answers: [Answer]) -> Int {
+pub fn reach_of(level: Level, answers: [Answer]) -> Int {
   var story = Story.new(level.row.size)
   for answer in answers {
     story.tell(answer) catch _ { panic("her answers agree") }
@@ -183,14 +186,15 @@ pub fn Player.rewind_to_slip(edit self) {
 fn Player.take_back(edit self) {
   last = @answers.pop() else return
   @rewound.insert(0, last)
-  @refused = none
+  @clear_message()
 }
 
 pub fn Player.restart(edit self) {
   @press("r")
+  if @answers.is_empty() { return }
   @rewound = @answers + @rewound
   @answers.clear()
-  @refused = none
+  @clear_message()
 }
 
 pub fn Player.replay(edit self) {
@@ -198,20 +202,34 @@ pub fn Player.replay(edit self) {
   if @rewound.first() is some(answer) { @note(answer) }
 }
 
+pub fn Player.take_hint(edit self) {
+  @press("?")
+  if @question() is not none {
+    (@refused, @is_reading_hint, @is_helped) = (none, true, true)
+  }
+}
+
+fn Player.clear_message(edit self) { (@refused, @is_reading_hint) = (none, false) }
+
 // Opens the menu in the middle of a game, and closes it again.
 pub fn Player.resume_from_menu(edit self) {
   @press("m\r")
-  @refused = none
+  @clear_message()
 }
 
 // Plays every game that goes on from here, by trying both answers and rewinding. It checks the
 // screen after each key.
-pub fn Player.explore(edit self, check: fn(Player)) {
+pub fn Player.explore(edit self, check: fn(Player), takes_hints: Bool = false) {
   check(self)
   if @question() is none { return }
   for side in Side.all {
+    if takes_hints {
+      @take_hint()
+      check(self)
+    }
+
     if @choose(side) {
-      @explore(check)
+      @explore(check, takes_hints)
       @rewind()
     }
 
@@ -219,7 +237,7 @@ pub fn Player.explore(edit self, check: fn(Player)) {
   }
 }
 
-// Answers, rewinds and replays at random until the machine has finished twice, so that the second
+// Presses a game's keys at random until the machine has finished twice, so that the second
 // time is played with hindsight. It checks the screen after each key.
 pub fn Player.wander(edit self, seed: u64, check: fn(Player)) {
   var rng = random.new(seed)
@@ -234,6 +252,7 @@ pub fn Player.wander(edit self, seed: u64, check: fn(Player)) {
 }
 
 fn Player.wander_to_end(edit self, edit rng: random.Rng, check: fn(Player)) {
+  takes_hints = rng.below(2) == 0
   while @question() is not none {
     match rng.below(50) {
       0 => @restart()
@@ -241,6 +260,7 @@ fn Player.wander_to_end(edit self, edit rng: random.Rng, check: fn(Player)) {
       9..=20 => @replay()
       21 => @resume_from_menu()
       22 => @rewind_to_slip()
+      23..=25 if takes_hints => @take_hint()
       else => _ = @choose(Side.all[rng.below(2)])
     }
 

@@ -2,14 +2,14 @@
 // answer.
 import extra/term_ui as ui
 import extra/tui { Frame, Run }
-import ../game { Game }
+import ../game { Game, Hint }
 import ../move { Move, Question }
 import ../story { Answer, BoxId, Chain, Story }
 import ./look { alarm, faint, name, plain, prize, run, slip, slip_mark, strong }
 
 const box_pitch = 8
 
-pub fn show(game: Game, move: Move, refusal: Chain) {
+pub fn show(game: Game, move: Move, refusal: Chain, hint: Hint?) {
   centered(speech(game, move))
   ui.canvas(height: :fixed(3), (edit frame) => {
     for box in game.story.row() {
@@ -19,6 +19,7 @@ pub fn show(game: Game, move: Move, refusal: Chain) {
 
   ui.column(height: :fixed(3), () => match move {
     :ask(_, _) if not refusal.is_empty() => show_refusal(game.story, refusal)
+    :ask(question, _) if hint is some(reaches) => show_hint(question, reaches)
     :ask(question, _) => show_advice(game, question)
     :announce(_) => {
       show_weights(game.story, move)
@@ -88,6 +89,21 @@ fn show_refusal(story: Story, chain: Chain) {
   centered([run(numbers, faint)])
 }
 
+fn show_hint(question: Question, hint: Hint) {
+  ui.label("")
+  centered([run("Hint: the highest score that you could still end on", faint)])
+  centered([
+    run(outlook(question.left, hint.left), look.left),
+    run("   "),
+    run(outlook(question.right, hint.right), look.right),
+  ])
+}
+
+fn outlook(box: BoxId, reach: Int?) -> Text {
+  points = reach else return "Choosing {name(box)} would be refused."
+  "Choosing {name(box)} can reach {points}."
+}
+
 fn show_advice(game: Game, question: Question) {
   ui.label("")
   if game.story.relates(question.left, question.right) {
@@ -126,11 +142,16 @@ fn show_weights(story: Story, move: Move) {
 fn show_result(game: Game) {
   shortfall = game.level.cruelest() - game.score()
   centered([
-    run("It needed {game.score()} questions. ", strong),
-    if shortfall == 0 {
-      run("★ Nobody could be less helpful.", prize)
-    } else {
+    run(
+      "It needed {game.score()} questions{if game.is_helped { ", with help" } else { "" }}. ",
+      strong,
+    ),
+    if shortfall > 0 {
       run("Crueler answers would cost it {shortfall} more. Slips:")
+    } else if game.is_helped {
+      run("That's the most, but help earns no star.")
+    } else {
+      run("★ Nobody could be less helpful.", prize)
     },
   ])
 }

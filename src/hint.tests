@@ -1,0 +1,66 @@
+// Games with hints, played by the keys and read from a screen of 80 by 23.
+import ./level { Level, Row }
+import ./machine { Machine }
+import ./testing/player { Player }
+
+fn player_after(machine: Machine, row: Row, answers: Str) -> Player {
+  var player = Player.new(Level { machine, row })
+  player.say(answers)
+  player
+}
+
+test "a hint takes a refusal's place, and the top score with help earns nothing" {
+  var player = player_after(:prosecutor, :short, "A>B B>C C>D E>D")
+  player.take_hint()
+  expect player.shows("Choosing A can reach 5.   Choosing E can reach 6.")
+  expect player.shows("Helped · Score 4 of")
+
+  player.say("E>A")
+  expect not player.shows("Choosing")
+  player.say("C>E")
+  expect player.shows("Refused!")
+  player.take_hint()
+  expect player.shows("Choosing C would be refused.   Choosing E can reach 6.")
+  expect not player.shows("Refused!")
+
+  player.say("E>C")
+  expect player.shows("It needed 6 questions, with help.")
+  expect not player.shows("★") and not player.shows("best")
+  player.press("m")
+  expect player.shows("[-/6]") and not player.shows("★")
+  player.press("\r")
+  expect player.shows("Score 0 of") and not player.shows("Helped")
+}
+
+test "an earlier best and its star stay, though the same game is replayed with help" {
+  var player = player_after(:prosecutor, :short, "A>B B>C C>D E>D E>A E>C")
+  player.rewind()
+  player.take_hint()
+  player.replay()
+  expect player.shows("with help") and player.shows("best 6") and not player.shows("★")
+  player.press("m")
+  expect player.shows("[★ 6/6]")
+}
+
+test "a key that does nothing leaves a hint, and the menu takes it away" {
+  var player = player_after(:skeptic, :short, "")
+  player.take_hint()
+  hinted = copy player.screen
+  player.press(each("\x1b[A", "\x1b[B", "s", "c", "?"))
+  expect player.screen == hinted
+
+  player.resume_from_menu()
+  expect player.shows("Helped") and not player.shows("Choosing")
+}
+
+test "the first hints with nine boxes" {
+  (machine, answers, hint) = each(
+    (Machine.prosecutor, "", "Choosing A can reach 16.   Choosing B can reach 15."),
+    (Machine.librarian, "A>B", "Choosing B can reach 20.   Choosing C can reach 21."),
+    (Machine.gambler, "A>B", "Choosing A can reach 36.   Choosing C can reach 29."),
+  )
+
+  var player = player_after(machine, :long, answers)
+  player.take_hint()
+  expect player.shows(hint)
+}
