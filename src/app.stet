@@ -90,11 +90,13 @@ pub fn App.rewind(edit self) {
   @game.rewind()
 }
 
-pub fn App.rewind_all(edit self) {
+// A helped game gives way to a new one, since replaying its tape would pass off the help as her
+// own.
+pub fn App.restart(edit self) {
   claim @game.story.answers.is_empty()
 
   @clear_message()
-  @game.rewind_to(0)
+  if @game.is_helped { @game = Game.new(@game.level) } else { @game.rewind_to(0) }
 }
 
 // Rewinds to just before the latest known slip, if there is one.

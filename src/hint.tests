@@ -32,6 +32,29 @@ test "a hint takes a refusal's place, and the top score with help earns nothing"
   expect player.shows("Score 0 of") and not player.shows("Helped")
 }
 
+test "a game stays helped until R starts a new one, which can earn the star" {
+  var player = player_after(:skeptic, :short, "A>B A>C A>D A>E")
+  ending = copy player.screen
+  player.take_hint()
+  expect player.screen == ending
+
+  player.rewind_to_slip()
+  player.take_hint()
+  expect player.shows("Choosing A can reach 4.   Choosing E can reach 7.")
+  for _ in 0..3 { player.rewind() }
+  player.resume_from_menu()
+  expect player.shows("Helped · Score 0 of a possible 10, best 4") and player.shows("#4 A>E✗")
+
+  player.restart()
+  fresh = copy player.screen
+  expect not player.shows("Helped") and player.screen[21].text().is_blank()
+  player.replay()
+  expect player.screen == fresh
+
+  for _ in 0..10 { expect player.choose(:right) }
+  expect player.shows("It needed 10 questions. ★") and player.shows("best 10")
+}
+
 test "an earlier best and its star stay, though the same game is replayed with help" {
   var player = player_after(:prosecutor, :short, "A>B B>C C>D E>D E>A E>C")
   player.rewind()

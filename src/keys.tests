@@ -42,9 +42,9 @@ fn apply_in_game(edit app: App, key: Key) {
       if box == question.left { app.answer(:left) }
       if box == question.right { app.answer(:right) }
     }
-    :up | :backspace => app.rewind()
-    :down => app.replay()
-    :r => app.rewind_all()
+    :up | :backspace => if app.game.score() > 0 { app.rewind() }
+    :down => if not app.game.undone.is_empty() { app.replay() }
+    :r => app.restart()
     :s => if app.game.last_slip() is some(at) {
       for _ in at..app.game.score() { app.rewind() }
     }
@@ -88,7 +88,7 @@ fn broken_keys(before: App) -> List<(Key, Text)> {
   broken
 }
 
-test "each key does its job and nothing else, at each point of a game and in its menu" {
+test "each key does its job and nothing else, at each point of a game, with a hint and in its menu" {
   set_time_limit(120s)
   var app = App.new()
   app.move_choice(machines: each(0..Machine.all.size), rows: 2)
@@ -100,11 +100,14 @@ test "each key does its job and nothing else, at each point of a game and in its
     app.answer(:right)
   }
 
-  app.rewind_all()
+  app.restart()
   loop {
     var in_menu = copy app
     in_menu.open_menu()
+    var hinted = copy app
+    hinted.take_hint()
     expect broken_keys(app) == []
+    expect broken_keys(hinted) == []
     expect broken_keys(in_menu) == []
     if app.game.undone.is_empty() { break }
     app.replay()

@@ -106,7 +106,13 @@ fn expect_true_help(player: Player) {
     help.add("← {letter(question.left)}  → {letter(question.right)}  ")
   }
 
-  if not player.answers.is_empty() { help.add("↑ rewind  r restart  ") }
+  if not player.answers.is_empty() { help.add("↑ rewind  ") }
+  if player.is_helped {
+    help.add("r new game  ")
+  } else if not player.answers.is_empty() {
+    help.add("r restart  ")
+  }
+
   if not player.rewound.is_empty() { help.add("↓ replay  ") }
   if not player.slips().is_empty() { help.add("s back to slip  ") }
   if player.question() is not none { help.add("? hint  ") }
@@ -325,4 +331,39 @@ fn expect_true_weights(player: Player) {
     == row.sorted_by(box => -weights[box]).map(box => "{letter(box)}  {weights[box]} kg")
   bars = lines.map(text => text.count("■"))
   expect bars.reversed().is_sorted() and bars[0] > bars[bars.size - 1]
+}
+
+test "the longest result and the longest help line are whole, with help or without" {
+  var player = Player.new(Level { machine: :skeptic, row: :long })
+  is_helped = each(false, true)
+  if is_helped { player.take_hint() }
+  for _ in 0..8 { expect player.choose(:left) }
+  expect player.shows("It needed 8 questions")
+  expect player.shows("#2 cost 1, #3 cost 2, #4 cost 3, #5 cost 4, #6 cost 5, #7 cost 6, #8 cost 7")
+  expect_true_screen(player)
+  expect not player.shows("…")
+
+  player.rewind_to_slip()
+  player.rewind_to_slip()
+  player.replay()
+  restart = if is_helped { "new game" } else { "restart" }
+  expect player.shows(
+    "← A  → I  ↑ rewind  r {restart}  ↓ replay  s back to slip  ? hint  m menu  q quit"
+  )
+  expect_true_screen(player)
+  expect not player.shows("…")
+}
+
+// Both of its numbers have two digits.
+test "the longest verdict is whole" {
+  var player = Player.new(Level { machine: :auditor, row: :long })
+  for _ in 0..24 { expect player.choose(:left) }
+  player.rewind()
+  player.take_hint()
+  player.replay()
+  expect player.shows(
+    "It needed 24 questions, with help. Crueler answers would cost it 12 more. Slips:"
+  )
+  expect player.shows("Helped · Score 24 of a possible 36, best 24")
+  expect_true_screen(player)
 }

@@ -98,7 +98,11 @@ fn rewind_keys(edit app: App) {
 
   if app.game.score() > 0 {
     if is_arrow_pressed(:up, '↑', help: "rewind") or is_backspace_pressed() { app.rewind() }
-    if is_letter_pressed('r', help: "restart") { app.rewind_all() }
+  }
+
+  if app.game.score() > 0 or app.game.is_helped {
+    restart = if app.game.is_helped { "new game" } else { "restart" }
+    if is_letter_pressed('r', help: restart) { app.restart() }
   }
 
   if not app.game.undone.is_empty() and is_arrow_pressed(:down, '↓', help: "replay") {

@@ -191,8 +191,8 @@ fn Player.take_back(edit self) {
 
 pub fn Player.restart(edit self) {
   @press("r")
-  if @answers.is_empty() { return }
   @rewound = @answers + @rewound
+  if @is_helped { (@rewound, @learned, @is_helped) = ([], Map(), false) }
   @answers.clear()
   @clear_message()
 }
