@@ -65,20 +65,27 @@ pub fn Game.answer(edit self, side: Side) {
     @costs.truncate(@earlier.size - 1)
   }
 
-  if @move() is :announce(_) { @costs = hindsight(@level, @earlier, @costs) }
+  if @move() is :announce(_) { @costs = hindsight(@level, @story.answers, @earlier, @costs) }
 }
 
-// How far each answer of a finished game lowered the reach, given the story before each of them. It
-// doesn't search again for the costs that are known.
-fn hindsight(level: Level, earlier: [Story], known: [Int]) -> List<Int> {
-  score = earlier.size
-  var costs = copy known.first_items(score - 1)
-  for story in earlier[costs.size + 1..] {
-    costs.push(level.cruelest() - costs.sum() - reach.of(level, story))
+// How far each answer of a finished game lowered the reach, which fell from the top score to the
+// final one. It works back from the end, so that no game is searched twice.
+fn hindsight(level: Level, answers: [Answer], earlier: [Story], known: [Int]) -> List<Int> {
+  var costs = List<Int>(), after = answers.size
+  for at in reverse 0..answers.size {
+    before = if at == 0 {
+      level.cruelest()
+    } else if known.get(at) is some(cost) {
+      after + cost
+    } else {
+      reach.before(level, earlier[at], answers[at], after)
+    }
+
+    costs.insert(0, before - after)
+    after = before
   }
 
-  // After the last answer, the reach is the score.
-  costs + [level.cruelest() - costs.sum() - score]
+  costs
 }
 
 // Whether the answer at this place on the tape is known to have cost something.

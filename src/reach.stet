@@ -6,8 +6,8 @@ import ./level { Level }
 import ./move { Side }
 import ./story { Answer, Contradiction, Story }
 
-// The most stories that one search may visit. Each takes a few microseconds, and the answer that
-// ends a game makes several searches.
+// The most stories that one search may visit. Each takes a few microseconds. A hint makes two
+// searches, and the answer that ends a game makes one in all.
 pub const longest_search = 4000
 
 // write_book.stet writes this file. Each line has a story's key, and then its reach.
@@ -45,4 +45,13 @@ pub fn after(level: Level, story: Story, answer: Answer) -> Int? {
   var next = story
   next.tell(answer) catch Contradiction(_) { return none }
   of(level, next)
+}
+
+// The story's reach, given what it is after this answer. So only the other answer is searched.
+pub fn before(level: Level, story: Story, answer: Answer, reach_after: Int) -> Int {
+  if book.get(book_key(level, story)) is some(points) { return points }
+
+  other = Answer { heavier: answer.lighter, lighter: answer.heavier }
+  points = after(level, story, other) else return reach_after
+  max(points, reach_after)
 }

@@ -8,7 +8,7 @@ data Games { scores: Set<Int>, stories: Int, slips: Int = 0 }
 // Plays them all, without the book. On the way, it judges the reach of each story that leads to at
 // least this many.
 fn play_out(level: Level, story: Story, judged_from: Int) -> Games {
-  var games = Games { scores: Set(), stories: 1 }, branches = List<Games>()
+  var games = Games { scores: Set(), stories: 1 }, branches = List<(Answer, Games)>()
   match level.machine.next_move(story) {
     :announce(_) => _ = games.scores.add(story.answers.size)
     :ask(question, _) => for side in Side.all {
@@ -21,11 +21,11 @@ fn play_out(level: Level, story: Story, judged_from: Int) -> Games {
       below = play_out(level, next, judged_from)
       games.scores.add_all(below.scores)
       games.stories += below.stories
-      branches.push(below)
+      branches.push((question.answer(side), below))
     }
   }
 
-  for below in branches {
+  for (_, below) in branches {
     is_slip = below.scores.keys().max() != games.scores.keys().max()
     games.slips = max(games.slips, below.slips + Int(is_slip))
   }
@@ -35,6 +35,10 @@ fn play_out(level: Level, story: Story, judged_from: Int) -> Games {
   if games.stories >= judged_from {
     reach = of(level, story)
     expect games.scores.has(reach) and games.scores.all(score => score <= reach)
+    for (answer, below) in branches {
+      reach_after = below.scores.keys().max() else panic("every game ends")
+      expect before(level, story, answer, reach_after) == reach
+    }
   }
 
   games
@@ -56,7 +60,7 @@ test "every reach with five or seven boxes can be reached, and can't be beaten" 
 
 // These are the whole book, and the longest searches. The shorter ones are parts of those.
 test "so can the early reaches with nine boxes" {
-  set_time_limit(120s)
+  set_time_limit(300s)
   level = Level { machine: each(Machine.all), row: :long }
   expect_true_reaches(level, judged_from: longest_search / 2)
 }

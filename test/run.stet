@@ -18,6 +18,18 @@ fn wait_for(terminal: net.Conn, edit screen: tui.Pane, text: Str) {
   }
 }
 
+// Types one key, and expects its answer within a quarter of a second.
+fn expect_prompt_answer(terminal: net.Conn, edit screen: tui.Pane, key: Str, text: Str) {
+  start = Clock.monotonic()
+  terminal.add(key.bytes)
+  wait_for(terminal, edit screen, text)
+  taken = Clock.monotonic() - start
+  if taken > 250ms { panic("it took {taken} to show {text}") }
+}
+
+// The arrows for sides that are written as in "LRR".
+fn arrows(sides: Str) -> Text { sides.replace("L", left).replace("R", right) }
+
 fn main() {
   program = settings.program("PROGRAM") else panic("PROGRAM isn't set")
   options = exec.Start {
@@ -48,6 +60,23 @@ fn main() {
   wait_for(terminal, edit screen, "#1    #2    #3    #4    #5    #6    #7    #8")
   terminal.add("R".bytes)
   wait_for(terminal, edit screen, "Score 0 of a possible 16")
+  expect_prompt_answer(terminal, edit screen, "?", "A can reach 16.   Choosing B can reach 15.")
+
+  // These two would take longest without the book.
+  terminal.add("m{up}\ra".bytes)
+  wait_for(terminal, edit screen, "Score 1 of a possible 21")
+  expect_prompt_answer(terminal, edit screen, "?", "B can reach 20.   Choosing C can reach 21.")
+  terminal.add("m{down.repeat(4)}\ra".bytes)
+  wait_for(terminal, edit screen, "Score 1 of a possible 36")
+  expect_prompt_answer(terminal, edit screen, "?", "A can reach 36.   Choosing C can reach 29.")
+
+  // The slowest hint and ending are the Auditor's, just past the book.
+  terminal.add("m{down}\r{arrows("RLRRRRLL")}".bytes)
+  wait_for(terminal, edit screen, "Score 8 of a possible 36")
+  expect_prompt_answer(terminal, edit screen, "?", "can reach 36.")
+  terminal.add(arrows("LLRRRRRRRRRRRLLRRLRLRRRLRRL").bytes)
+  wait_for(terminal, edit screen, "Score 35 of a possible 36")
+  expect_prompt_answer(terminal, edit screen, left, "It needed 36 questions, with help.")
   terminal.add("Q".bytes)
 
   // Read to the end, since it can't end while the terminal's buffer is full.
