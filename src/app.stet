@@ -23,6 +23,18 @@ pub type App {
   }
   // A best score is never lost or lowered.
   claim every method { keeps_best(old self, self) }
+  // Only a helped game shows a hint, and never with a refusal.
+  claim if @hint is not none { @game.is_helped and @refusal.is_empty() }
+  // A helped game sets no best score.
+  claim every method {
+    if @game.is_helped or (old @game).is_helped { identical(@best, old @best) }
+  }
+  // The only way out of a helped game is a new one, with nothing to replay.
+  claim every method {
+    if (old @game).is_helped and not @game.is_helped {
+      @game.story.answers.is_empty() and @game.undone.is_empty() and @game.costs.is_empty()
+    }
+  }
 
 pub spec fn keeps_best(before: App, after: App) -> Bool {
   every level, points in before.best { after.best.get(level) is some(now) and now >= points }
@@ -101,6 +113,12 @@ pub fn App.restart(edit self) {
 
 // Rewinds to just before the latest known slip, if there is one.
 pub fn App.rewind_to_slip(edit self) {
+  claim if (old @game).last_slip() is some(at) {
+    @game.story.answers == (old @game).story.answers[..at]
+  } else {
+    identical(self, old self)
+  }
+
   at = @game.last_slip() else return
   @clear_message()
   @game.rewind_to(at)

@@ -19,6 +19,10 @@ pub type Game {
   claim @earlier.size == @story.answers.size
   claim every count, story in @earlier { story.answers == @story.answers[..count] }
   claim every method { @level == old @level }
+  // No cost outlives its answer's place on the tape.
+  claim @costs.size <= @story.answers.size + @undone.size
+  // A game that was helped stays so.
+  claim every method { @is_helped or not old @is_helped }
 
 // The reach after choosing each side, or none for a side that would be refused.
 pub data Hint { left: Int?, right: Int? }
@@ -26,6 +30,7 @@ pub data Hint { left: Int?, right: Int? }
 pub fn Game.new(level: Level) -> Game {
   claim result.score() == 0
   claim result.level == level and result.story.answers.is_empty() and result.undone.is_empty()
+  claim result.costs.is_empty() and not result.is_helped
 
   Game { level, story: Story.new(level.row.size) }
 }
@@ -53,6 +58,23 @@ pub fn Game.answer(edit self, side: Side) {
     }
   }
 
+  // Hindsight isn't help.
+  claim @is_helped == old @is_helped
+
+  // The answer that ends a game gives each answer a cost, and they add up to the shortfall. Any
+  // other makes no cost known, and drops just those of the answers that it takes off the tape.
+  claim if @score() > (old self).score() {
+    match @move() {
+      :announce(_) => @costs.size == @score() and @costs.sum() == @level.cruelest() - @score()
+      :ask(_, _) => @costs
+        == if (old @undone).last() == @story.answers.last() {
+          old @costs
+        } else {
+          (old @costs).first_items((old self).score())
+        }
+    }
+  }
+
   :ask(question, _) = @move() else return
   answer = question.answer(side)
   var next = @story
@@ -71,8 +93,14 @@ pub fn Game.answer(edit self, side: Side) {
 // How far each answer of a finished game lowered the reach, which fell from the top score to the
 // final one. It works back from the end, so that no game is searched twice.
 fn hindsight(level: Level, answers: [Answer], earlier: [Story], known: [Int]) -> List<Int> {
+  claim result.size == answers.size
+  claim answers.is_empty() or result.sum() == level.cruelest() - answers.size
+
   var costs = List<Int>(), after = answers.size
   for at in reverse 0..answers.size {
+    invariant costs.sum() == after - answers.size
+    invariant if at == 0 and not answers.is_empty() { after == level.cruelest() }
+
     before = if at == 0 {
       level.cruelest()
     } else if known.get(at) is some(cost) {
@@ -93,11 +121,19 @@ pub fn Game.is_slip(self, at: Int) -> Bool { @costs.get(at) is some(cost) and co
 
 // The place of the latest known slip among the answers that stand.
 pub fn Game.last_slip(self) -> Size? {
+  claim if result is some(at) { at < @score() and @is_slip(at) }
+  claim every at in 0..@score() {
+    if @is_slip(at) { result is some(latest) and at <= latest }
+  }
+
   @costs.first_items(@score()).find_last_where(cost => cost > 0)
 }
 
 // Looks ahead, which makes the game helped. There's no hint once the machine has finished.
 pub fn Game.take_hint(edit self) -> Hint? {
+  // Nothing else changes, so the machine's story doesn't.
+  claim identical(self, Game { ..old self, is_helped: old @is_helped or result is not none })
+
   :ask(question, _) = @move() else return none
   @is_helped = true
   Hint {
@@ -109,6 +145,7 @@ pub fn Game.take_hint(edit self) -> Hint? {
 // Takes back the last answer, if there is one.
 pub fn Game.rewind(edit self) {
   claim @story.answers == (old @story).answers[..max((old self).score() - 1, 0)]
+  claim @costs == old @costs and @is_helped == old @is_helped
 
   last = @story.answers.last() else return
   @story = @earlier.pop() else panic("each answer has a story before it")
@@ -118,6 +155,7 @@ pub fn Game.rewind(edit self) {
 // Takes back all but this many answers.
 pub fn Game.rewind_to(edit self, count: Size) {
   claim @story.answers == (old @story).answers[..min(count, (old self).score())]
+  claim @costs == old @costs and @is_helped == old @is_helped
 
   while @score() > count { @rewind() }
 }
