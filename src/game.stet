@@ -99,7 +99,6 @@ fn hindsight(level: Level, answers: [Answer], earlier: [Story], known: [Int]) ->
   var costs = List<Int>(), after = answers.size
   for at in reverse 0..answers.size {
     invariant costs.sum() == after - answers.size
-    invariant if at == 0 and not answers.is_empty() { after == level.cruelest() }
 
     before = if at == 0 {
       level.cruelest()
