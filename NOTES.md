@@ -1,7 +1,11 @@
 # Notes
 
 ## Open questions about the spec
-None.
+- What should ↓ do when the answer that it remembers contradicts my story as it now stands? Against
+  the Skeptic, after A>B, A>C, R, B>A and C>B, it remembers A>C. The ticket says that a remembered
+  answer goes on the tape and scores, but rule 1 says that this one is refused. Rule 1 wins: ↓ is
+  refused with its chain, just as that box's arrow is, and the answer stays remembered. The help line
+  still offers replay there, as it offers both arrows.
 
 ## Rules that must always hold
 1. An answer that contradicts my earlier ones, even through a long chain, is refused, and changes
@@ -10,8 +14,9 @@ None.
    long it is, I see all of it, with the number of each answer.
 3. The pane shows everything that my answers imply, and nothing that they don't.
 4. The revealed weights agree with every answer that I gave, and no two boxes weigh the same.
-5. The machine decides using only what I've told it, and learns nothing from hints or hindsight. It
-   never guesses: the box that it names is right for all weights that fit my answers.
+5. The machine decides using only what I've told it. It learns nothing from hints or hindsight, or
+   from a remembered answer until I give it again. It never guesses: the box that it names is right
+   for all weights that fit my answers.
 6. I score one point for each question that I answer, even if my earlier answers already imply it.
    Rewinding takes back exactly my last answer, with its point.
 7. The score that I'm told to aim for can be reached, and can't be beaten.
@@ -21,6 +26,7 @@ None.
     to just what it fell short by.
 11. A game in which I took a hint never sets a best score or earns a star.
 12. Without a hint, I'm shown nothing of what an answer costs until I've finished a game with it.
+13. ↓ only ever gives the answer that I last gave about that pair in this game.
 
 A story's *reach* is the highest score that its game can still end on. An answer's *cost* is how far
 it lowered the reach, and a *slip* is an answer that cost something.
@@ -39,11 +45,17 @@ it lowered the reach, and a *slip* is an answer that cost something.
      of these has four boxes or more, counting both ends, it weighs the champion against that box, the
      leftmost if several tie, and looks again. Otherwise it names the champion.
 - Rewound answers stay on the tape for replaying until a different answer is given.
+- The game remembers my latest accepted answer for each pair, even once it has dropped off the tape.
+  When no rewound answer is waiting, ↓ gives that answer, just as that box's arrow would. That isn't
+  help. At a pair that I've never answered, ↓ does nothing.
+- That memory lasts through rewinding, S, restarting and resuming from the menu. A new game remembers
+  nothing, whether it comes from the menu or from R on a helped game.
 - When a game ends, the result lists every slip in order, with its number and cost.
 - A cost stays known while its answer is on the tape, rewound or not, and the tape marks each known
-  slip with ✗. An answer that was dropped from the tape is new if it's given again.
-- "Last time you chose" adds that answer's cost if it's known, or that it cost nothing. A refusal, a
-  hint and the warning of a settled question come before it.
+  slip with ✗. An answer that was dropped from the tape is new if it's given again, even by ↓.
+- At a remembered pair, the advice is "Last time you chose". It adds that answer's cost if it's known,
+  and asks whether the other box would be crueler, unless it has said that the answer cost nothing. A
+  refusal, a hint and the warning of a settled question come before it.
 - S rewinds to just before the latest known slip among the answers that stand, exactly as that many
   presses of ↑ would. With no such slip, it does nothing.
 - At a question, ? shows the reach after each answer, or that one would be refused. This takes the
