@@ -56,6 +56,14 @@ test "S goes back one slip at a time, and replaying brings back the result" {
   expect player.screen == ending and player.shows("best 4")
 }
 
+test "the advice doesn't ask for a crueler answer than one that cost nothing" {
+  var player = player_after(:skeptic, "A>B A>C A>D A>E")
+  player.restart()
+  expect player.shows("Last time you chose A, which cost nothing.") and not player.shows("crueler")
+  player.replay()
+  expect player.shows("Last time you chose A, which cost 1 point. Would C be crueler?")
+}
+
 test "a different answer keeps the costs before it, and hides its own" {
   var player = player_after(:skeptic, "A>B A>C A>D A>E")
   expect scores_after_s(edit player, 2) == [3, 2]

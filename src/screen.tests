@@ -170,7 +170,9 @@ fn expect_true_advice(player: Player) {
       some(points) => ", which cost {points} points"
     }
 
-    "Last time you chose {letter(before.heavier)}{cost}. Would {letter(before.lighter)} be crueler?"
+    could_be_crueler = player.learned.get(before) != 0
+    "Last time you chose {letter(before.heavier)}{cost}."
+      + if could_be_crueler { " Would {letter(before.lighter)} be crueler?" } else { "" }
   } else if player.answers.last() is some(last) {
     "You said that {letter(last.heavier)} is heavier than {letter(last.lighter)}."
   } else {

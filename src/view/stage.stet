@@ -109,22 +109,24 @@ fn show_advice(game: Game, question: Question) {
   if game.story.relates(question.left, question.right) {
     centered([run("Your answers already settle this one. Don't contradict yourself!", prize)])
   } else if game.undone.last() is some(before) {
-    cost = match game.costs.get(game.score()) {
-      none => ""
-      some(0) => ", which cost nothing"
-      some(points) => ", which cost {points.with_noun("point", "points")}"
-    }
-
-    centered([
-      run("Last time you chose {name(before.heavier)}{cost}. "),
-      run("Would {name(before.lighter)} be crueler?"),
-    ])
+    centered([run(reminder(before, game.costs.get(game.score())))])
   } else if game.story.answers.last() is some(last) {
     centered([
       run("You said that {name(last.heavier)} is heavier than {name(last.lighter)}.", faint),
     ])
   } else {
     centered([run("The boxes have no weights yet. Say whatever keeps the machine asking.", faint)])
+  }
+}
+
+// If an answer cost nothing, the other one can't be crueler.
+fn reminder(before: Answer, cost: Int?) -> Text {
+  chose = "Last time you chose {name(before.heavier)}"
+  nudge = "Would {name(before.lighter)} be crueler?"
+  match cost {
+    none => "{chose}. {nudge}"
+    some(0) => "{chose}, which cost nothing."
+    some(points) => "{chose}, which cost {points.with_noun("point", "points")}. {nudge}"
   }
 }
 
