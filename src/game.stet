@@ -1,18 +1,20 @@
 // One game: the machine asks, and the player answers, rewinds and replays.
 import ./level { Level }
-import ./move { Move, Side }
+import ./move { Move, Question, Side }
 import ./reach
 import ./story { Answer, Contradiction, Story, Weights, certain_is_true, fits, is_chain }
 
 // `earlier` has the story as it was before each answer. `undone` has the answers that were rewound,
 // with the next one to replay at its end. The tape is the story's answers and then those, and
 // `costs` has the cost of each of its first answers, as far as a game with them has ended.
+// `chosen` has her latest accepted answer to each question, whether or not it's still on the tape.
 pub type Game {
   pub readonly level: Level,
   pub readonly story: Story,
   earlier: List<Story> = [],
   pub readonly undone: List<Answer> = [],
   pub readonly costs: List<Int> = [],
+  pub readonly chosen: Map<Question, Side> = Map(),
   pub readonly is_helped: Bool = false,
 }
   claim @story.size == @level.row.size and every story in @earlier { story.size == @story.size }
@@ -38,6 +40,14 @@ pub fn Game.new(level: Level) -> Game {
 pub fn Game.score(self) -> Int { @story.answers.size }
 
 pub fn Game.move(self) -> Move { @level.machine.next_move(@story) }
+
+// The side that she last chose about the pair that the machine is asking about, if she ever has. An
+// answer on the tape is always the latest about its pair, so this is any rewound one that's
+// waiting.
+pub fn Game.last_choice(self) -> Side? {
+  :ask(question, _) = @move() else return none
+  @chosen.get(question)
+}
 
 // Says that the box on this side is the heavier. It fails with a Contradiction if it can't be, and
 // does nothing if the machine has finished.
@@ -80,6 +90,7 @@ pub fn Game.answer(edit self, side: Side) {
   var next = @story
   next.tell(answer)
   @earlier.push(replace(edit @story, next))
+  @chosen[question] = side
 
   // The rewound answers and their costs only make sense for as long as she repeats them.
   if @undone.pop() != answer {

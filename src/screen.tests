@@ -162,7 +162,7 @@ fn expect_true_advice(player: Player) {
     or model.follows(player.answers, question.right, question.left)
   advice = if is_settled {
     "Your answers already settle this one. Don't contradict yourself!"
-  } else if player.rewound.first() is some(before) {
+  } else if (player.rewound.first() else player.remembered()) is some(before) {
     cost = match player.learned.get(before) {
       none => ""
       some(0) => ", which cost nothing"

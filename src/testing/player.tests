@@ -61,7 +61,8 @@ pub fn draw(edit session: ui.Session, edit app: App) -> List<Line> {
 
 // `rewound` has the answers that she took back, in the order that she gave them. `refused` is the
 // answer that her last key tried, if it contradicted the others. `learned` has the cost of each
-// answer on the tape that she has finished a game with.
+// answer on the tape that she has finished a game with. `history` has every answer that was
+// accepted in this game, in order.
 pub type Player {
   app: App,
   session: ui.Session,
@@ -74,6 +75,7 @@ pub type Player {
   pub readonly is_helped: Bool = false,
   pub readonly is_reading_hint: Bool = false,
   pub readonly learned: Map<Answer, Int> = Map(),
+  history: List<Answer> = [],
 }
 
 // Chooses the level from the menu, and starts it.
@@ -100,6 +102,13 @@ pub fn Player.question(self) -> Question? {
   names = try speech.trim().strip_prefix("“Which is heavier, ")
   [first, "or", second] = names.trim_suffix("?”").words().list() else panic("it asks {names}")
   Question { left: box_named(first), right: box_named(second) }
+}
+
+// What she last said in this game about the two boxes that the machine is asking about.
+pub fn Player.remembered(self) -> Answer? {
+  question = try @question()
+  pair = [question.left, question.right]
+  @history.last_where(answer => pair.has(answer.heavier) and pair.has(answer.lighter))
 }
 
 // Presses this side's arrow. Returns whether the game ought to accept that answer.
@@ -140,6 +149,7 @@ fn Player.note(edit self, answer: Answer) {
   }
 
   @answers.push(answer)
+  @history.push(answer)
   @clear_message()
   if @question() is not none { return }
 
@@ -192,7 +202,10 @@ fn Player.take_back(edit self) {
 pub fn Player.restart(edit self) {
   @press("r")
   @rewound = @answers + @rewound
-  if @is_helped { (@rewound, @learned, @is_helped) = ([], Map(), false) }
+  if @is_helped {
+    (@rewound, @history, @learned, @is_helped) = ([], [], Map(), false)
+  }
+
   @answers.clear()
   @clear_message()
 }

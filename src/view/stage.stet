@@ -108,8 +108,8 @@ fn show_advice(game: Game, question: Question) {
   ui.label("")
   if game.story.relates(question.left, question.right) {
     centered([run("Your answers already settle this one. Don't contradict yourself!", prize)])
-  } else if game.undone.last() is some(before) {
-    centered([run(reminder(before, game.costs.get(game.score())))])
+  } else if game.last_choice() is some(side) {
+    centered([run(reminder(question.answer(side), game.costs.get(game.score())))])
   } else if game.story.answers.last() is some(last) {
     centered([
       run("You said that {name(last.heavier)} is heavier than {name(last.lighter)}.", faint),
