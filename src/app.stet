@@ -124,7 +124,8 @@ pub fn App.rewind_to_slip(edit self) {
   @game.rewind_to(at)
 }
 
+// Gives her last answer about this pair again. It's an answer like any other, so it may end the
+// game with a best score, or be refused if her story has changed since.
 pub fn App.replay(edit self) {
-  @clear_message()
-  @game.replay()
+  if @game.last_choice() is some(side) { @answer(side) }
 }

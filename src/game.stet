@@ -170,14 +170,6 @@ pub fn Game.rewind_to(edit self, count: Size) {
   while @score() > count { @rewind() }
 }
 
-// Gives the answer that was last rewound again, if there is one.
-pub fn Game.replay(edit self) {
-  answer = @undone.last() else return
-  @answer(if answer.heavier < answer.lighter { :left } else { :right }) catch _ {
-    panic("the same story accepted this answer before")
-  }
-}
-
 // The box that the machine names is the one that it's after, whatever weights fit the answers. This
 // says what each goal means without `Goal.place`, which the machine's own check uses.
 pub proof fn named_box_is_right(game: Game, weights: Weights) {

@@ -4,6 +4,10 @@ fn skeptic_after(sides: [Side]) -> Game {
   game
 }
 
+fn Game.replay(edit self) {
+  if @last_choice() is some(side) { @answer(side) }
+}
+
 test "a refused answer scores nothing, and the other answer then scores" {
   var game = skeptic_after([:right, :right])
   expect game.answer(:left) fails Contradiction { chain: [2, 1, 0] }
@@ -36,7 +40,7 @@ test "rewinding leaves no trace on the story or the machine" (level: Level, acti
       :answer(side) => game.answer(side) catch Contradiction(_) {}
       :rewind => game.rewind()
       :rewind_all => game.rewind_to(0)
-      :replay => game.replay()
+      :replay => game.replay() catch Contradiction(_) {}
     }
   }
 

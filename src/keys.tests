@@ -43,7 +43,7 @@ fn apply_in_game(edit app: App, key: Key) {
       if box == question.right { app.answer(:right) }
     }
     :up | :backspace => if app.game.score() > 0 { app.rewind() }
-    :down => if not app.game.undone.is_empty() { app.replay() }
+    :down => app.replay()
     :r => app.restart()
     :s => if app.game.last_slip() is some(at) {
       for _ in at..app.game.score() { app.rewind() }

@@ -15,6 +15,29 @@ fn player_after(machine: Machine, tries: [Str]) -> Player {
   player
 }
 
+// Presses ↓ for each of these answers, and expects that to end the tape with it and score its
+// point.
+fn expect_given_again(edit player: Player, answers: Str) {
+  for answer in answers.words() {
+    score = player.answers.size + 1
+    expect player.shows("↓ replay")
+    player.replay()
+    expect player.screen[21].text().trim_end().trim_suffix("✗").ends_with("#{score} {answer}")
+    expect player.shows("Score {score} of")
+  }
+}
+
+fn expect_nothing_to_replay(edit player: Player) {
+  before = copy player.screen
+  player.replay()
+  expect player.screen == before and not player.shows("replay") and not player.shows("Last time")
+}
+
+fn expect_result(player: Player, points: Int, slips: Str) {
+  expect player.shows("It needed {points} questions.")
+  expect player.screen[7].text().trim() == "✗ {slips}"
+}
+
 test "the advice recalls the latest accepted answer about the pair, without its cost" {
   var player = player_after(:skeptic, ["A>B A>C A>D A>E", "A>B C>A B>C"])
   expect player.shows("Refused!")
@@ -27,4 +50,90 @@ test "the advice recalls the latest accepted answer about the pair, without its 
   expect player.shows("Last time you chose C. Would A be crueler?")
   player.say("A>C")
   expect player.shows("Last time you chose A. Would D be crueler?")
+}
+
+test "↓ brings back dropped answers, even from two tries ago, and their costs are hidden" {
+  var player = player_after(:prosecutor, ["A>B B>C C>D E>D A>E"])
+  expect_result(player, 5, "#5 cost 1")
+  player.restart()
+  player.say("B>A")
+  expect player.shows("B or C?") and player.shows("Last time you chose B. Would C be crueler?")
+  expect_given_again(edit player, "B>C C>D E>D")
+  expect player.shows("Score 4 of") and player.shows("B or E?")
+  expect_nothing_to_replay(edit player)
+
+  player.say("E>B")
+  expect_result(player, 5, "#2 cost 1")
+  player.restart()
+  player.say("A>B")
+  expect_given_again(edit player, "B>C C>D E>D")
+  expect not player.shows("✗") and player.shows("Last time you chose A. Would E be crueler?")
+  expect_given_again(edit player, "A>E")
+  expect_result(player, 5, "#5 cost 1")
+}
+
+test "↓ gives the later of two answers about a pair" {
+  var player = player_after(:prosecutor, ["A>B B>C C>D", "B>A C>B", "A>B"])
+  expect_given_again(edit player, "C>B C>D")
+  expect_nothing_to_replay(edit player)
+}
+
+test "a game that ends on ↓ has its slips and sets the best, and the next one remembers nothing" {
+  var player = player_after(:gambler, ["B>A C>A D>A A>E"])
+  player.rewind()
+  player.rewind()
+  player.say("A>D")
+  expect not player.shows("best")
+  expect_given_again(edit player, "A>E")
+  expect_result(player, 4, "#3 cost 3, #4 cost 3")
+  expect player.shows("best 4") and not player.shows("Helped")
+
+  player.press("m\r")
+  expect player.shows("Score 0 of")
+  expect_nothing_to_replay(edit player)
+}
+
+test "the memory lasts through the menu, a warning comes first, and ↑ takes back one answer" {
+  var player = player_after(:skeptic, ["A>B C>A C>B C>D", "B>A"])
+  player.resume_from_menu()
+  expect_given_again(edit player, "C>B")
+  expect player.shows("A or C?")
+    and player.shows("already settle")
+    and not player.shows("Last time")
+  expect_given_again(edit player, "C>A C>D")
+  expect player.shows("Score 4 of")
+
+  player.rewind()
+  expect player.shows("Score 3 of") and player.shows("#3 C>A │ #4 C>D")
+  expect_given_again(edit player, "C>D")
+}
+
+test "↓ takes a hint away but not the help, and R on a helped game forgets every pair" {
+  var player = player_after(:prosecutor, ["A>B B>C"])
+  player.rewind()
+  player.rewind()
+  player.say("B>A")
+  player.take_hint()
+  expect player.shows("Hint:") and not player.shows("Last time")
+  expect_given_again(edit player, "B>C")
+  expect not player.shows("Hint:") and player.shows("Helped")
+
+  player.restart()
+  expect_nothing_to_replay(edit player)
+  player.say("A>B")
+  expect_nothing_to_replay(edit player)
+}
+
+test "a remembered answer that contradicts the story is refused, just as its arrow is" {
+  var player = player_after(:skeptic, ["A>B A>C", "B>A C>B"])
+  expect player.shows("already settle") and player.shows("↓ replay")
+  player.replay()
+  expect player.shows("Refused! A can't be heavier than C.") and player.shows("C  >  B  >  A")
+  expect player.shows("Score 2 of")
+  expect player.screen == player_after(:skeptic, ["A>B A>C", "B>A C>B A>C"]).screen
+
+  // It's still remembered, for a story that it fits.
+  player.restart()
+  player.say("A>B")
+  expect_given_again(edit player, "A>C")
 }

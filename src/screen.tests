@@ -113,7 +113,7 @@ fn expect_true_help(player: Player) {
     help.add("r restart  ")
   }
 
-  if not player.rewound.is_empty() { help.add("↓ replay  ") }
+  if not player.rewound.is_empty() or player.remembered() is not none { help.add("↓ replay  ") }
   if not player.slips().is_empty() { help.add("s back to slip  ") }
   if player.question() is not none { help.add("? hint  ") }
   expect player.screen[22].text().trim_end() == help + "m menu  q quit"

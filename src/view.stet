@@ -105,7 +105,7 @@ fn rewind_keys(edit app: App) {
     if is_letter_pressed('r', help: restart) { app.restart() }
   }
 
-  if not app.game.undone.is_empty() and is_arrow_pressed(:down, '↓', help: "replay") {
+  if app.game.last_choice() is not none and is_arrow_pressed(:down, '↓', help: "replay") {
     app.replay()
   }
 

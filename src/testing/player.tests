@@ -120,6 +120,11 @@ pub fn Player.choose(edit self, side: Side) -> Bool {
   }
 
   @press(if side is :left { left } else { right })
+  @note_attempt(answer)
+}
+
+// Returns whether the game ought to accept this answer.
+fn Player.note_attempt(edit self, answer: Answer) -> Bool {
   if model.follows(@answers, answer.lighter, answer.heavier) {
     @refused = answer
     @is_reading_hint = false
@@ -211,8 +216,13 @@ pub fn Player.restart(edit self) {
 }
 
 pub fn Player.replay(edit self) {
+  remembered = @remembered()
   @press(down)
-  if @rewound.first() is some(answer) { @note(answer) }
+  if @rewound.first() is some(answer) {
+    @note(answer)
+  } else if remembered is some(answer) {
+    _ = @note_attempt(answer)
+  }
 }
 
 pub fn Player.take_hint(edit self) {
