@@ -113,3 +113,22 @@ test "each key does its job and nothing else, at each point of a game, with a hi
     app.replay()
   }
 }
+
+test "so does each key at a remembered pair, whether that answer would be accepted or refused" {
+  var app = App.new()
+  app.play()
+
+  // The Skeptic is told A>B and A>C. That A>C is refused after B>A and C>B, but not after A>B.
+  for _ in 0..2 { app.answer(:left) }
+  app.restart()
+  for _ in 0..2 { app.answer(:right) }
+  if each(false, true) {
+    app.restart()
+    app.answer(:left)
+  }
+
+  expect app.game.undone.is_empty() and app.game.last_choice() == :left
+  expect broken_keys(app) == []
+  app.take_hint()
+  expect broken_keys(app) == []
+}

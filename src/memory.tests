@@ -124,6 +124,30 @@ test "↓ takes a hint away but not the help, and R on a helped game forgets eve
   expect_nothing_to_replay(edit player)
 }
 
+test "the memory lasts through S, and a helped game that ends on ↓ sets no best" {
+  var player = player_after(:skeptic, ["A>B A>C A>D A>E"])
+  for _ in 0..3 { player.rewind_to_slip() }
+  player.say("C>A")
+  player.rewind()
+  player.say("A>C")
+  expect_given_again(edit player, "A>D A>E")
+
+  player = player_after(:gambler, ["B>A C>A D>A A>E"])
+  player.rewind()
+  player.rewind()
+  player.say("A>D")
+  player.take_hint()
+  expect_given_again(edit player, "A>E")
+  expect player.shows("It needed 4 questions, with help.") and not player.shows("best")
+}
+
+test "choosing another level forgets every pair" {
+  var player = player_after(:skeptic, ["A>B", "B>A"])
+  player.press("m\x1b[B\r")
+  expect player.shows("The Librarian") and player.shows("A or B?")
+  expect not player.shows("replay") and not player.shows("Last time")
+}
+
 test "a remembered answer that contradicts the story is refused, just as its arrow is" {
   var player = player_after(:skeptic, ["A>B A>C", "B>A C>B"])
   expect player.shows("already settle") and player.shows("↓ replay")

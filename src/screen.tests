@@ -22,6 +22,14 @@ test "so is each hint in those games, and each helped ending" {
   player.explore(expect_true_screen, takes_hints: true)
 }
 
+// Each earlier game leaves its answers in the memory, so ↓ meets some that are accepted, some that
+// are refused, and some that end a game.
+test "so is what ↓ does at each question of those games" {
+  set_time_limit(120s)
+  var player = Player.new(Level { machine: each(Machine.all), row: :short })
+  player.explore(expect_true_screen, replays: true)
+}
+
 // These have every long chain that a player can meet.
 test "the screen is true throughout every longer game against the Prosecutor" {
   set_time_limit(120s)

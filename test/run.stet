@@ -54,6 +54,11 @@ fn main() {
   wait_for(terminal, edit screen, "It needed 36 questions.")
   wait_for(terminal, edit screen, "I  98 kg")
 
+  // A>B drops that game from the tape. ↓ then brings back its other 35 answers from memory.
+  terminal.add("ra{down.repeat(34)}".bytes)
+  wait_for(terminal, edit screen, "Score 35 of a possible 36")
+  expect_prompt_answer(terminal, edit screen, down, "It needed 36 questions.")
+
   // The longest refusal there is, with Caps Lock on: the Prosecutor with nine boxes.
   terminal.add("M{down}{down}\rABCDEFGHI".bytes)
   wait_for(terminal, edit screen, "A  >  B  >  C  >  D  >  E  >  F  >  G  >  H  >  I")

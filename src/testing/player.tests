@@ -241,10 +241,22 @@ pub fn Player.resume_from_menu(edit self) {
 }
 
 // Plays every game that goes on from here, by trying both answers and rewinding. It checks the
-// screen after each key.
-pub fn Player.explore(edit self, check: fn(Player), takes_hints: Bool = false) {
+// screen after each key. With `replays`, it first tries ↓ at each question.
+pub fn Player.explore(
+  edit self,
+  check: fn(Player),
+  takes_hints: Bool = false,
+  replays: Bool = false,
+) {
   check(self)
   if @question() is none { return }
+  if replays {
+    score = @answers.size
+    @replay()
+    check(self)
+    if @answers.size > score { @rewind() }
+  }
+
   for side in Side.all {
     if takes_hints {
       @take_hint()
@@ -252,7 +264,7 @@ pub fn Player.explore(edit self, check: fn(Player), takes_hints: Bool = false) {
     }
 
     if @choose(side) {
-      @explore(check, takes_hints)
+      @explore(check, takes_hints, replays)
       @rewind()
     }
 
