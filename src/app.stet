@@ -32,7 +32,10 @@ pub type App {
   // The only way out of a helped game is a new one, with nothing to replay.
   claim every method {
     if (old @game).is_helped and not @game.is_helped {
-      @game.story.answers.is_empty() and @game.undone.is_empty() and @game.costs.is_empty()
+      @game.story.answers.is_empty()
+        and @game.undone.is_empty()
+        and @game.costs.is_empty()
+        and @game.chosen.is_empty()
     }
   }
 
@@ -65,6 +68,15 @@ pub fn App.move_choice(edit self, machines: Int = 0, rows: Int = 0) {
 
 // Closes the menu. A game that's under way carries on if its level is the one that's selected.
 pub fn App.play(edit self) {
+  // A game that carries on keeps its memory, and a new one has none.
+  claim if old @choice is some(level) {
+    if level == (old @game).level and (old @game).move() is :ask(_, _) {
+      identical(@game, old @game)
+    } else {
+      @game.chosen.is_empty()
+    }
+  }
+
   level = @choice.take() else return
   @clear_message()
   if level != @game.level or @game.move() is :announce(_) { @game = Game.new(level) }
@@ -97,6 +109,7 @@ pub fn App.take_hint(edit self) {
 
 pub fn App.rewind(edit self) {
   claim @game.story.answers == (old @game).story.answers[..max((old @game).score() - 1, 0)]
+  claim identical(@game.chosen, (old @game).chosen)
 
   @clear_message()
   @game.rewind()
@@ -106,6 +119,11 @@ pub fn App.rewind(edit self) {
 // own.
 pub fn App.restart(edit self) {
   claim @game.story.answers.is_empty()
+  claim if (old @game).is_helped {
+    @game.chosen.is_empty()
+  } else {
+    identical(@game.chosen, (old @game).chosen)
+  }
 
   @clear_message()
   if @game.is_helped { @game = Game.new(@game.level) } else { @game.rewind_to(0) }
@@ -115,6 +133,7 @@ pub fn App.restart(edit self) {
 pub fn App.rewind_to_slip(edit self) {
   claim if (old @game).last_slip() is some(at) {
     @game.story.answers == (old @game).story.answers[..at]
+      and identical(@game.chosen, (old @game).chosen)
   } else {
     identical(self, old self)
   }
@@ -127,5 +146,27 @@ pub fn App.rewind_to_slip(edit self) {
 // Gives her last answer about this pair again. It's an answer like any other, so it may end the
 // game with a best score, or be refused if her story has changed since.
 pub fn App.replay(edit self) {
+  claim if (old @game).move() returns :ask(question, _) {
+    if (old @game).chosen.get(question) is some(side) {
+      answer = question.answer(side)
+      if (old @game).story.implies(answer.lighter, answer.heavier) {
+        is_chain(@game.story.answers, @refusal, answer.lighter, answer.heavier)
+          and identical(self, App { ..old self, refusal: @refusal, hint: none })
+      } else {
+        @refusal.is_empty() and @game.story.answers == (old @game).story.answers + [answer]
+      }
+    } else {
+      identical(self, old self)
+    }
+  }
+
+  // It isn't help, and a game that ends on it counts toward her best score.
+  claim @game.is_helped == (old @game).is_helped
+  claim if @game.score() > (old @game).score()
+      and not @game.is_helped
+      and @game.move() returns :announce(_) {
+    @best.get(@game.level) is some(points) and points >= @game.score()
+  }
+
   if @game.last_choice() is some(side) { @answer(side) }
 }

@@ -25,6 +25,21 @@ pub type Game {
   claim @costs.size <= @story.answers.size + @undone.size
   // A game that was helped stays so.
   claim every method { @is_helped or not old @is_helped }
+  // Each answer on the tape is the one that's remembered for its pair.
+  claim every answer in @story.answers + @undone { remembers(@chosen, answer) }
+  // Only an accepted answer changes the memory.
+  claim every method {
+    @score() > (old self).score() or identical(@chosen, old @chosen)
+  }
+
+spec fn remembers(chosen: Map<Question, Side>, answer: Answer) -> Bool {
+  (heavier, lighter) = (answer.heavier, answer.lighter)
+  if heavier < lighter {
+    chosen.get(Question { left: heavier, right: lighter }) == :left
+  } else {
+    lighter < heavier and chosen.get(Question { left: lighter, right: heavier }) == :right
+  }
+}
 
 // The reach after choosing each side, or none for a side that would be refused.
 pub data Hint { left: Int?, right: Int? }
@@ -32,7 +47,7 @@ pub data Hint { left: Int?, right: Int? }
 pub fn Game.new(level: Level) -> Game {
   claim result.score() == 0
   claim result.level == level and result.story.answers.is_empty() and result.undone.is_empty()
-  claim result.costs.is_empty() and not result.is_helped
+  claim result.costs.is_empty() and result.chosen.is_empty() and not result.is_helped
 
   Game { level, story: Story.new(level.row.size) }
 }
@@ -45,6 +60,17 @@ pub fn Game.move(self) -> Move { @level.machine.next_move(@story) }
 // answer on the tape is always the latest about its pair, so this is any rewound one that's
 // waiting.
 pub fn Game.last_choice(self) -> Side? {
+  claim match @move() {
+    :ask(question, _) => result == @chosen.get(question)
+    :announce(_) => result is none
+  }
+
+  // It never goes against an answer on the tape, rewound or not.
+  claim if result is some(side) and @move() is :ask(question, _) {
+    again = question.answer(side)
+    not (@story.answers + @undone).has(Answer { heavier: again.lighter, lighter: again.heavier })
+  }
+
   :ask(question, _) = @move() else return none
   @chosen.get(question)
 }
@@ -65,6 +91,13 @@ pub fn Game.answer(edit self, side: Side) {
           and @story.answers == (old @story).answers + [answer]
           and @score() == (old self).score() + 1
       }
+    }
+  }
+
+  // An accepted answer is remembered for its pair, and every other pair keeps what it had.
+  claim if succeeds and (old self).move() is :ask(question, _) {
+    every pair: Question {
+      @chosen.get(pair) == if pair == question { side } else { (old @chosen).get(pair) }
     }
   }
 
@@ -191,7 +224,8 @@ pub proof fn named_box_is_right(game: Game, weights: Weights) {
   if game.move() returns :announce(box) { certain_is_true(game.story, weights, box) }
 }
 
-// The machine goes by the story alone, so it can't learn from an answer that was rewound.
+// The machine goes by the story alone, so it can't learn from an answer that was rewound, or one
+// that's only remembered.
 pub proof fn move_depends_only_on_story(game: Game, other: Game) {
   require game.level == other.level, identical(game.story, other.story)
 
