@@ -50,38 +50,47 @@ A new game remembers nothing.
 score and earns no star, however far you rewind.
 
 ## What's proved
-- An answer is refused exactly when a chain of your earlier answers, however long, says the
-  opposite. The screen is then given such a chain, whole, and the game and the best scores stay as
-  they were. It's never left holding a chain with an answer that you've taken back.
-- The game takes your answers to imply that one box is heavier than another exactly when that's so
-  under all weights that fit them.
-- Under no such weights does a box have fewer boxes above or below it than the game has counted.
-- The weights that it works out agree with every answer, and no two are the same.
-- An accepted answer is added to your story and scores one point. A rewind takes back just the last
-  answer, and a restart takes back all of them.
-- The game remembers your latest accepted answer about each pair. Rewinding, going back to a slip,
-  restarting without help and resuming a game leave that memory as it is. A new game has none.
-- A replay gives the remembered answer about the pair that's being asked about, which is accepted or
-  refused like any other. With none, it changes nothing. It isn't help, and if it ends a game that
-  wasn't helped, the best score is at least that game's. It never gives the opposite of an answer on
-  the tape. That the machine asks about the next rewound answer's pair is only tested.
-- The machine's move depends only on the level and your story, and not on the rewound answers that
-  wait on the tape, or on remembered ones. That a rewind leaves no other trace in the story is only
-  tested.
-- No key ever loses or lowers a best score.
-- A hint marks the game as helped, and changes nothing else in it. No best score changes while a game
-  is helped, and it stays so until it gives way to one with an empty tape and no memory. That its
-  result shows no star is only tested.
-- The answer that ends a game gives each answer a cost, and those add up to just what the game fell
-  short by. That each answer gets the right share is only tested.
-- Any other answer makes no cost known, and drops only the costs of the answers that it takes off the
-  tape. A rewind or a hint leaves the known costs as they are.
-- Going back to a slip takes back the latest known one that stands, and the answers after it. With no
-  such slip, it changes nothing.
+Your *story* is the answers that you've given and not taken back. The *tape* is your story, followed
+by the rewound answers that wait to be replayed.
+
+**Answers and weights**
+- An answer is refused exactly when a chain of answers in your story, however long, says the opposite.
+  The refusal comes with such a chain, whole, and changes neither the game nor the best scores. It
+  never quotes an answer that you've taken back.
+- Any other answer is added to your story, and scores one point.
+- The game concludes that one box is heavier than another exactly when that's so for all weights that
+  fit your story. It never overcounts the boxes that must be heavier or lighter than a box.
+- The final weights agree with every answer, and no two are the same.
+- The machine's move depends only on the level and your story, not on rewound or remembered answers.
 - Every row has an odd number of boxes.
 
-Otherwise the proofs stop short of the screen: they cover neither which key does what nor anything
-that's drawn. They're about calls that return, so they don't show that a machine always has a move.
+**Rewinding and replaying**
+- A rewind takes back just your last answer, and a restart takes back all of them.
+- Going back to a slip takes back the latest known slip in your story, and the answers after it. If
+  there's none, nothing changes.
+- The game remembers your latest accepted answer about each pair. That memory lasts through rewinding,
+  going back to a slip, and restarting a game that wasn't helped. A new game remembers nothing.
+- A replay gives the remembered answer to the current question, which is accepted or refused like any
+  other. If there's none, nothing changes. It never gives the opposite of an answer on the tape.
+
+**Best scores, hints and costs**
+- No key ever loses or lowers a best score.
+- A replay isn't help. If it ends a game that wasn't helped, your best is at least that game's score.
+- A hint marks the game as helped, and changes nothing else in it. A helped game sets no best score,
+  and stays helped until you start afresh, with an empty tape and nothing remembered.
+- When a game ends, each answer gets a cost, and the costs add up to the top score minus your score.
+- No cost becomes known at any other time. An answer forgets only the costs of the answers that it
+  drops from the tape, and a rewind or a hint forgets none.
+
+**Where the proofs stop.** These are only tested:
+- Which key does what, and all that's drawn, including the star.
+- That a machine always has a move.
+- That the top scores, the hints and each answer's own cost are right.
+- That a best score is one that you really scored.
+- That opening the menu and moving about in it leave your game and its memory alone. Closing it on the
+  same level is proved to resume an unfinished game.
+- That after a rewind the machine acts as if you'd never given that answer, and that rewound answers
+  wait on the tape and come back in order.
 
 ## What's checked as it runs
 Whenever a machine names a box, the game checks that your answers leave no doubt about it, and panics
