@@ -38,3 +38,32 @@ README.md now says that each of these is only tested.
 - A finished game set a best score that was one point too high.
 
 It also says now that the top score, from which a game's shortfall is measured, is only tested.
+
+## 2027-01-07, at 79b3fe9: no bug found
+
+### What I tried
+This review looked where the one above didn't, again on the built program.
+- **The machines against their plans.** I wrote each in Python as an ordinary algorithm, from its plan
+  on the screen and NOTES.md. I had read the code, and took from it the piles and what a plan leaves
+  open, such as ties. Then I played every game of 20 levels, and 10,500 random games of the Librarian,
+  the Gambler, the Auditor and the Detective with nine boxes. That's 28,570 games and 22,370 refusals.
+  After each answer I compared the question, step, piles, places, chain and weights, and the colors and
+  styles of the boxes, the right pane and the tape. Nothing differed.
+- **The book, and its edge.** All 564 reaches agree with every game of that model, as do the 24 top
+  scores and README.md's lengths of chains. So did 2,198 hints, at the start of each level, at each
+  story in the book and up to two answers past it. The slowest took 43 ms.
+- **The terminal.** A game in tmux, NO_COLOR, other values of TERM and LANG, a terminal that reports no
+  size, arguments, redirected input and output, and piping the program into itself. SIGTERM, SIGINT,
+  SIGHUP and SIGQUIT each put the terminal back.
+- **Codes with a box's letter in them,** such as the Linux console's function keys, mouse reports, a
+  terminal's replies, and an arrow that arrives in two parts. None was taken for an answer.
+- **A long session.** Over 240,000 random keys, memory went from about 4 MB to 5 MB, with no panic.
+  Left idle, it used no processor time.
+
+### For the owner to decide
+I count neither as a bug, since each takes a poor connection or a faulty terminal.
+1. **A delayed arrow opens the menu.** If the first byte of ↑ arrives 80 ms before the rest, it's read
+   as Esc. After A>B, A>C, A>D and A>E against the Skeptic with five boxes, that ↑ and then Enter drop
+   the finished game. It's another way into item 2 above, without asking for the menu.
+2. **A paste that never ends locks the keys.** After `ESC [ 200 ~` with no closing code, ↑ and Ctrl-C
+   still did nothing six seconds later.
