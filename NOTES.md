@@ -1,11 +1,7 @@
 # Notes
 
 ## Open questions about the spec
-- What should ↓ do when the answer that it remembers contradicts my story as it now stands? Against
-  the Skeptic, after A>B, A>C, R, B>A and C>B, it remembers A>C. The ticket says that a remembered
-  answer goes on the tape and scores, but rule 1 says that this one is refused. Rule 1 wins: ↓ is
-  refused with its chain, just as that box's arrow is, and the answer stays remembered. The help line
-  still offers replay there, as it offers both arrows.
+None.
 
 ## Rules that must always hold
 1. An answer that contradicts my earlier ones, even through a long chain, is refused, and changes
@@ -27,6 +23,7 @@
 11. A game in which I took a hint never sets a best score or earns a star.
 12. Without a hint, I'm shown nothing of what an answer costs until I've finished a game with it.
 13. ↓ only ever gives the answer that I last gave about that pair in this game.
+14. Being asked whether to quit changes nothing in my game or my best scores.
 
 A story's *reach* is the highest score that its game can still end on. An answer's *cost* is how far
 it lowered the reach, and a *slip* is an answer that cost something.
@@ -48,6 +45,8 @@ it lowered the reach, and a *slip* is an answer that cost something.
 - The game remembers my latest accepted answer for each pair, even once it has dropped off the tape.
   When no rewound answer is waiting, ↓ gives that answer, just as that box's arrow would. That isn't
   help. At a pair that I've never answered, ↓ does nothing.
+- A remembered answer that contradicts my story is refused with its chain, and stays remembered. The
+  help line still offers ↓ there.
 - That memory lasts through rewinding, S, restarting and resuming from the menu. A new game remembers
   nothing, whether it comes from the menu or from R on a helped game.
 - When a game ends, the result lists every slip in order, with its number and cost.
@@ -69,9 +68,15 @@ it lowered the reach, and a *slip* is an answer that cost something.
 - Only a finished game that wasn't helped sets a best score. Best scores last until the program ends,
   as nothing is saved.
 - Leaving the menu on the same level resumes an unfinished game. Choosing another level drops it.
+- If my game remembers any answer, the menu's help line calls Enter "resume" on that game's level. On
+  any other it's "play", and the menu names the game that Enter would drop. Enter doesn't ask again.
+- If I have any best score, or my game remembers any answer, Q first asks whether to quit, in the game
+  and in the menu. Y quits, and N or Esc goes back to exactly the screen that I had, with any refusal or
+  hint. Other keys, including Q, do nothing there. With nothing to lose, Q quits at once. Ctrl-C never
+  asks.
 - Everything fits in 80 by 23. In a window under 80 columns or under 23 rows the game still plays,
   with a warning that names 80×23.
 - Each key is answered within a quarter of a second, on every level, and nothing is worked out at
   the start.
-- Q, R, M and S do exactly what q, r, m and s do, so that every key works with Caps Lock on.
+- Each capital does exactly what its small letter does, so that every key works with Caps Lock on.
 - Esc and a key that follows it within 50 ms are read as Alt and that key, which does nothing.
