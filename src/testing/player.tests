@@ -187,6 +187,8 @@ pub fn Player.slips(self) -> List<(Int, Int)> {
 
 pub fn Player.shows(self, text: Str) -> Bool { @screen.any(line => line.text().contains(text)) }
 
+pub fn Player.has_quit(self) -> Bool { @session.has_quit() }
+
 pub fn Player.rewind(edit self) {
   @press(up)
   @take_back()
