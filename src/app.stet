@@ -38,6 +38,24 @@ pub type App {
         and @game.chosen.is_empty()
     }
   }
+  // A game forgets a pair only if she chooses another level, or gives up a helped game.
+  claim every method {
+    keeps_pairs(old @game, @game)
+      or (@game.level != (old @game).level and old @choice == @game.level)
+      or ((old @game).is_helped and not @game.is_helped)
+  }
+  // Opening the menu, moving in it and closing it leave the best scores alone, and the game too,
+  // unless she chooses another level.
+  claim every method {
+    if @choice != old @choice {
+      identical(@best, old @best)
+        and (identical(@game, old @game) or @game.level != (old @game).level)
+    }
+  }
+
+spec fn keeps_pairs(before: Game, after: Game) -> Bool {
+  after.level == before.level and every pair, _ in before.chosen { after.chosen.has(pair) }
+}
 
 pub spec fn keeps_best(before: App, after: App) -> Bool {
   every level, points in before.best { after.best.get(level) is some(now) and now >= points }

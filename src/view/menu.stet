@@ -1,7 +1,7 @@
 // The first screen, where the player chooses a machine and the number of boxes.
 import extra/term_ui as ui
 import extra/tui { Run, Style }
-import ../app { App, keeps_best }
+import ../app { App }
 import ../level { Level, Row }
 import ../machine { Machine }
 import ./look { faint, plain, prize, run, strong }
@@ -11,7 +11,9 @@ const introduction = "The boxes are sealed, and have no weights yet. A machine a
 const cell_width = 12
 
 pub fn show(edit app: App, choice: Level) {
-  claim keeps_best(old app, app)
+  // No key in the menu changes the best scores, or the game unless another level takes its place.
+  claim identical(app.best, (old app).best)
+  claim identical(app.game, (old app).game) or app.game.level != (old app).game.level
 
   ui.column(height: :fill, gap: 1, padding: (3, 1), () => {
     ui.label("T H E   U N H E L P F U L   O R A C L E", style: prize, align: :center)
