@@ -23,7 +23,8 @@ None.
 11. A game in which I took a hint never sets a best score or earns a star.
 12. Without a hint, I'm shown nothing of what an answer costs until I've finished a game with it.
 13. ↓ only ever gives the answer that I last gave about that pair in this game.
-14. Being asked whether to quit changes nothing in my game or my best scores.
+14. Visiting the menu, or being asked whether to quit, changes nothing in my game or my best scores.
+15. My game is only ever dropped when I choose another level, press R on a helped game, or quit.
 
 A story's *reach* is the highest score that its game can still end on. An answer's *cost* is how far
 it lowered the reach, and a *slip* is an answer that cost something.
@@ -67,7 +68,8 @@ it lowered the reach, and a *slip* is an answer that cost something.
 - The help line offers each key just when it works.
 - Only a finished game that wasn't helped sets a best score. Best scores last until the program ends,
   as nothing is saved.
-- Leaving the menu on the same level resumes an unfinished game. Choosing another level drops it.
+- Enter on my game's own level returns to that game, finished or not, as I left it, but without any
+  refusal or hint.
 - If my game remembers any answer, the menu's help line calls Enter "resume" on that game's level. On
   any other it's "play", and the menu names the game that Enter would drop. Enter doesn't ask again.
 - If I have any best score, or my game remembers any answer, Q first asks whether to quit, in the game

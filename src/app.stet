@@ -84,20 +84,16 @@ pub fn App.move_choice(edit self, machines: Int = 0, rows: Int = 0) {
   level.row = Row.all[(Int(level.row) + rows).floor_mod(Row.all.size)]
 }
 
-// Closes the menu. A game that's under way carries on if its level is the one that's selected.
+// Closes the menu. Her game carries on, finished or not, if its level is the one that's selected.
 pub fn App.play(edit self) {
   // A game that carries on keeps its memory, and a new one has none.
   claim if old @choice is some(level) {
-    if level == (old @game).level and (old @game).move() is :ask(_, _) {
-      identical(@game, old @game)
-    } else {
-      @game.chosen.is_empty()
-    }
+    if level == (old @game).level { identical(@game, old @game) } else { @game.chosen.is_empty() }
   }
 
   level = @choice.take() else return
   @clear_message()
-  if level != @game.level or @game.move() is :announce(_) { @game = Game.new(level) }
+  if level != @game.level { @game = Game.new(level) }
 }
 
 pub fn App.answer(edit self, side: Side) {

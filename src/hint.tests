@@ -28,7 +28,7 @@ test "a hint takes a refusal's place, and the top score with help earns nothing"
   expect not player.shows("★") and not player.shows("best")
   player.press("m")
   expect player.shows("[-/6]") and not player.shows("★")
-  player.press("\r")
+  player.press("\rr")
   expect player.shows("Score 0 of") and not player.shows("Helped")
 }
 

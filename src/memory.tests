@@ -88,7 +88,8 @@ test "a game that ends on ↓ has its slips and sets the best, and the next one 
   expect_result(player, 4, "#3 cost 3, #4 cost 3")
   expect player.shows("best 4") and not player.shows("Helped")
 
-  player.press("m\r")
+  // She goes to another level, and comes back.
+  player.press("m\x1b[B\rm\x1b[A\r")
   expect player.shows("Score 0 of")
   expect_nothing_to_replay(edit player)
 }

@@ -139,9 +139,10 @@ test "the menu chooses the machine and the row, and wraps around" {
   expect screen_after("m" + down + right + "\r").contains("Score 0 of a possible 14")
 }
 
-test "the menu doesn't lose a game that's under way, but a finished one starts again" {
+test "the menu doesn't lose a game, finished or not, and R starts it again" {
   expect screen_after("bcm\r") == screen_after("bc")
-  expect screen_after("aaaam\r").contains("Score 0 of a possible 10, best 4")
+  expect screen_after("aaaam\r") == screen_after("aaaa")
+  expect screen_after("aaaam\rr").contains("Score 0 of a possible 10, best 4")
 }
 
 test "only a finished game sets the best score, and a worse one doesn't lower it" {

@@ -236,7 +236,7 @@ pub fn Player.take_hint(edit self) {
 
 fn Player.clear_message(edit self) { (@refused, @is_reading_hint) = (none, false) }
 
-// Opens the menu in the middle of a game, and closes it again.
+// Opens the menu, and closes it again.
 pub fn Player.resume_from_menu(edit self) {
   @press("m\r")
   @clear_message()
@@ -280,6 +280,8 @@ pub fn Player.wander(edit self, seed: u64, check: fn(Player)) {
   var rng = random.new(seed)
   check(self)
   @wander_to_end(edit rng, check)
+  @resume_from_menu()
+  check(self)
   for _ in 0..=rng.below(@answers.size) {
     @rewind()
     check(self)
