@@ -54,6 +54,8 @@ pub fn Game.new(level: Level) -> Game {
 
 pub fn Game.score(self) -> Int { @story.answers.size }
 
+pub fn Game.remembers_any_answer(self) -> Bool { not @chosen.is_empty() }
+
 pub fn Game.move(self) -> Move { @level.machine.next_move(@story) }
 
 // The side that she last chose about the pair that the machine is asking about, if she ever has. An

@@ -1,9 +1,13 @@
 // Visits to the menu in the middle of a game or after it, played by the keys and read from a screen
 // of 80 by 23.
-import ./level { Level }
+import ./level { Level, Row }
+import ./machine { Machine }
 import ./testing/player { Player }
 
 const escape = "\x1b"
+const up = "\x1b[A"
+const down = "\x1b[B"
+const right = "\x1b[C"
 
 fn player_after(answers: Str) -> Player {
   var player = Player.new(Level { machine: :skeptic, row: :short })
@@ -11,11 +15,20 @@ fn player_after(answers: Str) -> Player {
   player
 }
 
+// The warning has the row between the levels and the motto.
+fn expect_menu(player: Player, enter: Str, warning: Str = "") {
+  expect player.screen[19].text().trim() == warning
+  expect player.screen[22].text().trim_end()
+    == "up previous  down next  left fewer boxes  right more boxes  enter {enter}  q quit"
+  expect player.shows("Choose a machine") and player.shows("”") and not player.shows("…")
+}
+
 test "Enter returns to a finished game, whose slips can still be mended" {
   var player = player_after("A>B A>C A>D A>E")
   ending = copy player.screen
   player.press(escape)
   expect player.shows("[4/10]")
+  expect_menu(player, enter: "resume")
 
   player.press("\r")
   expect player.shows("A is the heaviest.") and player.shows("#2 cost 1, #3 cost 2, #4 cost 3")
@@ -39,4 +52,45 @@ test "a finished game that was helped is still helped after the menu, until R st
   expect player.screen == player_after("").screen
   player.press("q")
   expect player.has_quit()
+}
+
+test "the menu warns before Enter drops a game, even one whose answers are all rewound" {
+  var player = player_after("A>B")
+  player.press("rm" + down)
+  expect player.shows("[-/8]")
+  expect_menu(player, "play", "Enter drops your game against the Skeptic with 5 boxes.")
+  player.press(up)
+  expect_menu(player, enter: "resume")
+
+  player.press(down + "\r" + down)
+  expect player.shows("The Librarian wants") and player.shows("Score 0 of")
+  player.press("m" + up)
+  expect_menu(player, enter: "play")
+}
+
+test "whatever is being played and whatever is selected, the menu says what Enter would do" {
+  set_time_limit(120s)
+  (machine, row) = (each(Machine.all), each(Row.all))
+  var player = Player.new(Level { machine, row })
+  has_answered = each(false, true)
+  if has_answered { expect player.choose(:left) } else { player.take_hint() }
+  opponent = machine.name[..1].upper_ascii() + machine.name[1..]
+  warning = "Enter drops your game against the {opponent} with {row.size} boxes."
+
+  // The selection wraps around, so this visits each level once, starting with her own.
+  player.press("m")
+  for step in 0..Machine.all.size * Row.all.size {
+    if not has_answered {
+      expect_menu(player, enter: "play")
+    } else if step == 0 {
+      expect_menu(player, enter: "resume")
+    } else {
+      expect_menu(player, enter: "play", warning)
+    }
+
+    player.press(if (step + 1) % Row.all.size == 0 { right + down } else { right })
+  }
+
+  player.press("\r")
+  expect player.shows(if has_answered { "Score 1 of" } else { "Helped · Score 0 of" })
 }

@@ -319,3 +319,10 @@ test "the weights and the implications on the screen agree with every answer" (
     }
   }
 }
+
+test "the first menu offers to play, and warns of nothing" {
+  var app = App.new(), session = ui.Session.new((80, 23))
+  session.send_keys(each("", down, down + up))
+  menu = render(edit session, edit app)
+  expect menu.contains("enter play  q quit") and not menu.contains("drops")
+}

@@ -2,9 +2,10 @@
 import extra/term_ui as ui
 import extra/tui { Run, Style }
 import ../app { App }
+import ../game { Game }
 import ../level { Level, Row }
 import ../machine { Machine }
-import ./look { faint, plain, prize, run, strong }
+import ./look { alarm, faint, plain, prize, run, strong }
 
 const introduction = "The boxes are sealed, and have no weights yet. A machine asks you which of two is heavier, and you make up the answer. You score a point for each question, so keep it working. Just never contradict yourself."
 
@@ -18,23 +19,37 @@ pub fn show(edit app: App, choice: Level) {
   ui.column(height: :fill, gap: 1, padding: (3, 1), () => {
     ui.label("T H E   U N H E L P F U L   O R A C L E", style: prize, align: :center)
     ui.text(introduction, align: :center)
-    ui.panel("Choose a machine", padding: (1, 0), () => {
-      ui.label("")
-      sizes = Row.all.map(row => "{row.size} boxes ".pad_start(cell_width)).join("")
-      ui.label("".pad_end(16) + "wants".pad_end(15) + sizes, style: faint)
-      for machine in Machine.all {
-        ui.styled_text(machine_line(app, machine, choice), wraps: false)
-      }
+    ui.column(() => {
+      show_levels(app, choice)
+      ui.label(warning(app.game, choice), style: alarm, align: :center)
+      ui.label("“{choice.machine.motto()}”", style: Style { italic: true }, align: :center)
     })
-
-    ui.label("“{choice.machine.motto()}”", style: Style { italic: true }, align: :center)
   })
 
+  resumes = app.game.remembers_any_answer() and choice == app.game.level
   if ui.is_pressed(:up, help: "previous") { app.move_choice(machines: -1) }
   if ui.is_pressed(:down, help: "next") { app.move_choice(machines: 1) }
   if ui.is_pressed(:left, help: "fewer boxes") { app.move_choice(rows: -1) }
   if ui.is_pressed(:right, help: "more boxes") { app.move_choice(rows: 1) }
-  if ui.is_pressed(:enter, help: "play") { app.play() }
+  if ui.is_pressed(:enter, help: if resumes { "resume" } else { "play" }) { app.play() }
+}
+
+fn show_levels(app: App, choice: Level) {
+  ui.panel("Choose a machine", padding: (1, 0), () => {
+    ui.label("")
+    sizes = Row.all.map(row => "{row.size} boxes ".pad_start(cell_width)).join("")
+    ui.label("".pad_end(16) + "wants".pad_end(15) + sizes, style: faint)
+    for machine in Machine.all {
+      ui.styled_text(machine_line(app, machine, choice), wraps: false)
+    }
+  })
+}
+
+// This is empty if Enter would lose no answer.
+fn warning(game: Game, choice: Level) -> Text {
+  if choice == game.level or not game.remembers_any_answer() { return "" }
+  opponent = game.level.machine.title.trim_prefix("The ")
+  "Enter drops your game against the {opponent} with {game.level.row.size} boxes."
 }
 
 // Each level has the best score so far, out of the most that's possible.
