@@ -13,6 +13,8 @@ pub type App {
   pub readonly hint: Hint? = none,
   // The level that's selected in the menu, or none if the menu is closed.
   pub readonly choice: Level?,
+  // Whether she's being asked whether to quit. The game or the menu waits behind the question.
+  pub readonly is_confirming_quit: Bool = false,
   // The best score of the games that were finished without help, for each level.
   pub readonly best: Map<Level, Int> = Map(),
 }
@@ -50,6 +52,12 @@ pub type App {
     if @choice != old @choice {
       identical(@best, old @best)
         and (identical(@game, old @game) or @game.level != (old @game).level)
+    }
+  }
+  // Asking whether to quit, and going back, change nothing else.
+  claim every method {
+    if @is_confirming_quit != old @is_confirming_quit {
+      identical(self, App { ..old self, is_confirming_quit: @is_confirming_quit })
     }
   }
 
@@ -184,3 +192,11 @@ pub fn App.replay(edit self) {
 
   if @game.last_choice() is some(side) { @answer(side) }
 }
+
+pub fn App.has_something_to_lose(self) -> Bool {
+  not @best.is_empty() or @game.remembers_any_answer()
+}
+
+pub fn App.ask_about_quitting(edit self) { @is_confirming_quit = true }
+
+pub fn App.cancel_quitting(edit self) { @is_confirming_quit = false }

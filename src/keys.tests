@@ -7,10 +7,40 @@ import ./story { BoxId, max_boxes }
 import ./testing/model
 import ./testing/player { draw, letter }
 
-type Key = left | right | up | down | backspace | enter | escape | r | s | m | q | hint | box(BoxId)
+type Key =
+  | left
+  | right
+  | up
+  | down
+  | backspace
+  | enter
+  | escape
+  | r
+  | s
+  | m
+  | q
+  | y
+  | n
+  | hint
+  | box(BoxId)
 
 fn all_keys() -> List<Key> {
-  named: List<Key> = [:left, :right, :up, :down, :backspace, :enter, :escape, :r, :s, :m, :q, :hint]
+  named: List<Key> = [
+    :left,
+    :right,
+    :up,
+    :down,
+    :backspace,
+    :enter,
+    :escape,
+    :r,
+    :s,
+    :m,
+    :q,
+    :y,
+    :n,
+    :hint,
+  ]
   named + model.row(max_boxes).map(box => Key.box(box))
 }
 
@@ -29,6 +59,8 @@ fn Key.forms(self) -> List<Text> {
     :s => ["s", "S"]
     :m => ["m", "M"]
     :q => ["q", "Q"]
+    :y => ["y", "Y"]
+    :n => ["n", "N"]
     :hint => ["?"]
     :box(box) => [letter(box), letter(box).lower_ascii()]
   }
@@ -50,7 +82,7 @@ fn apply_in_game(edit app: App, key: Key) {
     }
     :hint => app.take_hint()
     :m | :escape => app.open_menu()
-    :enter | :q => {}
+    :enter | :q | :y | :n => {}
   }
 }
 
@@ -61,8 +93,24 @@ fn apply_in_menu(edit app: App, key: Key) {
     :up => app.move_choice(machines: -1)
     :down => app.move_choice(machines: 1)
     :enter => app.play()
-    :box(_) | :backspace | :escape | :r | :s | :m | :q | :hint => {}
+    :box(_) | :backspace | :escape | :r | :s | :m | :q | :y | :n | :hint => {}
   }
+}
+
+// Does what the key is meant to do, and returns whether it's meant to quit.
+fn apply(edit app: App, key: Key) -> Bool {
+  if app.is_confirming_quit {
+    if key is :n | :escape { app.cancel_quitting() }
+    return key is :y
+  }
+
+  if key is :q {
+    if app.best.is_empty() and app.game.chosen.is_empty() { return true }
+    app.ask_about_quitting()
+  }
+
+  if app.choice is none { apply_in_game(edit app, key) } else { apply_in_menu(edit app, key) }
+  false
 }
 
 // The keys that don't do just what they're meant to from this state, each with the form that's
@@ -71,17 +119,12 @@ fn broken_keys(before: App) -> List<(Key, Text)> {
   var broken = List<(Key, Text)>()
   for key in all_keys() {
     var wanted = before
-    if before.choice is none {
-      apply_in_game(edit wanted, key)
-    } else {
-      apply_in_menu(edit wanted, key)
-    }
-
+    quits = apply(edit wanted, key)
     for form in key.forms() {
       var app = before, session = ui.Session.new((80, 23))
       session.send_keys(form)
       _ = draw(edit session, edit app)
-      if app != wanted or session.has_quit() != (key is :q) { broken.push((key, form)) }
+      if app != wanted or session.has_quit() != quits { broken.push((key, form)) }
     }
   }
 
@@ -130,5 +173,31 @@ test "so does each key at a remembered pair, whether that answer would be accept
   expect app.game.undone.is_empty() and app.game.last_choice() == :left
   expect broken_keys(app) == []
   app.take_hint()
+  expect broken_keys(app) == []
+}
+
+test "so does each key with nothing to lose, an answer, a best score or both, and after Q" {
+  var app = App.new()
+  app.play()
+  if each(false, true) {
+    for _ in 0..4 { app.answer(:left) }
+    app.open_menu()
+    app.move_choice(machines: 1)
+    app.play()
+  }
+
+  if each(false, true) {
+    app.answer(:left)
+    app.rewind()
+  }
+
+  if each(false, true) { app.take_hint() }
+  if each(false, true) {
+    app.open_menu()
+    app.move_choice(rows: each(0, 1))
+  }
+
+  expect broken_keys(app) == []
+  app.ask_about_quitting()
   expect broken_keys(app) == []
 }

@@ -19,10 +19,24 @@ test "q quits, and the terminal is put back" {
   expect Stdout.out.contains("Which is heavier")
 }
 
-test "Ctrl-C isn't a success" {
+test "q quits the first menu at once" {
   run_as_written()
-  Stdin.after(1s, "\x03")
-  expect main() == 130
+  Stdin.after(1s, "q")
+  expect main() == 0
+}
+
+test "with something to lose, q asks, and y is a success but Ctrl-C isn't" {
+  run_as_written()
+  (keys, status) = each(("y", 0), ("\x03", 130))
+  Stdin.after(1s, each("\rbcaq", "\raaaam\x1b[B\rmq"))
+  Stdin.after(2s, keys)
+  expect main() == status and Terminal.mode is :normal and Stdout.out.contains("Quit?")
+}
+
+test "Ctrl-C never asks, and isn't a success" {
+  run_as_written()
+  Stdin.after(1s, each("", "\raaaa", "\raaaam") + "\x03")
+  expect main() == 130 and not Stdout.out.contains("Quit?")
 }
 
 test "the terminal is put back after SIGTERM" {

@@ -29,11 +29,43 @@ pub fn show(edit app: App) {
         ui.label("Enlarge the window to {width}×{height} to see it all.", style: alarm)
       }
 
-      if app.choice is some(choice) { menu.show(edit app, choice) } else { show_game(edit app) }
-      if is_letter_pressed('q', help: "quit") { ui.quit() }
+      if app.is_confirming_quit {
+        confirm_quit(edit app)
+      } else {
+        if app.choice is some(choice) { menu.show(edit app, choice) } else { show_game(edit app) }
+        quit_key(edit app)
+      }
+
       ui.key_help()
     })
   })
+}
+
+fn quit_key(edit app: App) {
+  // Q alone never loses a best score or a remembered answer.
+  claim if not (old app).best.is_empty() or not (old app).game.chosen.is_empty() {
+    ui.quit never called
+  }
+
+  claim identical(app.game, (old app).game) and identical(app.best, (old app).best)
+
+  if is_letter_pressed('q', help: "quit") {
+    if app.has_something_to_lose() { app.ask_about_quitting() } else { ui.quit() }
+  }
+}
+
+// The question has the screen to itself, so nothing suggests a key that doesn't work here.
+fn confirm_quit(edit app: App) {
+  claim identical(app.game, (old app).game) and identical(app.best, (old app).best)
+
+  ui.spacer()
+  ui.text("Quit? Your game and best scores will be lost.", style: strong, align: :center)
+  ui.text("Y quits. N or Esc goes back.", align: :center)
+  ui.spacer()
+  if is_letter_pressed('y', help: "quit") { ui.quit() }
+  if is_letter_pressed('n', help: "go back") or ui.is_pressed(:escape, help: "go back") {
+    app.cancel_quitting()
+  }
 }
 
 fn show_game(edit app: App) {

@@ -74,7 +74,7 @@ test "a game can be played, restarted and left with Caps Lock on" {
   expect screen_after("BCR" + down + "M").contains("Choose a machine")
 
   var app = App.new(), session = ui.Session.new((80, 23))
-  session.send_keys(each("\rBCQ", "\rBCMQ"))
+  session.send_keys(each("\rBCQY", "\rBCMQY"))
   _ = render(edit session, edit app)
   expect session.has_quit()
 }
@@ -233,7 +233,7 @@ test "a window that's too small says so" {
   expect render(edit session, edit app).contains("Enlarge the window")
 
   // The game still plays, and still says so.
-  for key in ["\r", "a", "a", "a", "a"] {
+  for key in ["\r", "a", "a", "a", "a", "q"] {
     session.send_keys(key)
     expect render(edit session, edit app).contains("Enlarge the window")
   }

@@ -83,6 +83,8 @@ fn main() {
   wait_for(terminal, edit screen, "Score 35 of a possible 36")
   expect_prompt_answer(terminal, edit screen, left, "It needed 36 questions, with help.")
   terminal.add("Q".bytes)
+  wait_for(terminal, edit screen, "Quit? Your game and best scores will be lost.")
+  terminal.add("Y".bytes)
 
   // Read to the end, since it can't end while the terminal's buffer is full.
   while tasks.limit_waits(10s, () => terminal.next()) is not none {}

@@ -242,6 +242,16 @@ pub fn Player.resume_from_menu(edit self) {
   @clear_message()
 }
 
+// Presses Q and then N, if she has something to lose, and expects to be asked and then be back.
+fn Player.nearly_quit(edit self) {
+  if @history.is_empty() and @best is none { return }
+  before = copy @screen
+  @press("q")
+  expect @shows("Quit?") and not @has_quit()
+  @press("n")
+  expect @screen == before
+}
+
 // Plays every game that goes on from here, by trying both answers and rewinding. It checks the
 // screen after each key. With `replays`, it first tries ↓ at each question.
 pub fn Player.explore(
@@ -300,6 +310,7 @@ fn Player.wander_to_end(edit self, edit rng: random.Rng, check: fn(Player)) {
       21 => @resume_from_menu()
       22 => @rewind_to_slip()
       23..=25 if takes_hints => @take_hint()
+      26 => @nearly_quit()
       else => _ = @choose(Side.all[rng.below(2)])
     }
 
