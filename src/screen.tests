@@ -30,6 +30,31 @@ test "so is what ↓ does at each question of those games" {
   player.explore(expect_true_screen, replays: true)
 }
 
+test "↓ gives just the answer that's shown, throughout every game with five boxes" {
+  set_time_limit(120s)
+  var player = Player.new(Level { machine: each(Machine.all), row: :short })
+  player.explore(expect_no_blind_replay)
+}
+
+test "and throughout a game of any level" (level: Level, seed: u64) {
+  set_time_limit(120s)
+  var player = Player.new(level)
+  player.wander(seed, expect_no_blind_replay)
+}
+
+// Unless a refusal or a hint is in the way, the screen names a box exactly when ↓ would choose it.
+fn expect_no_blind_replay(player: Player) {
+  if player.refused is not none or player.is_reading_hint { return }
+
+  recalled =
+    message(player).join(" ").cut_text("Last time you chose ").1.map(rest => box_named(rest[..1]))
+  var after = copy player
+  after.replay()
+  expect_true_screen(after)
+  tried = after.answers.get(player.answers.size) else after.refused
+  expect recalled == tried?.heavier
+}
+
 // These have every long chain that a player can meet.
 test "the screen is true throughout every longer game against the Prosecutor" {
   set_time_limit(120s)
