@@ -54,8 +54,9 @@ it lowered the reach, and a *slip* is an answer that cost something.
 - A cost stays known while its answer is on the tape, rewound or not, and the tape marks each known
   slip with ✗. An answer that was dropped from the tape is new if it's given again, even by ↓.
 - At a remembered pair, the advice is "Last time you chose". It adds that answer's cost if it's known,
-  and asks whether the other box would be crueler, unless it has said that the answer cost nothing. A
-  refusal, a hint and the warning of a settled question come before it.
+  and asks whether the other box would be crueler, unless it has said that the answer cost nothing. At a
+  settled question it comes under the warning, and gives only the box. A refusal or a hint takes the
+  place of both lines.
 - S rewinds to just before the latest known slip among the answers that stand, exactly as that many
   presses of ↑ would. With no such slip, it does nothing.
 - At a question, ? shows the reach after each answer, or that one would be refused. This takes the

@@ -78,11 +78,11 @@ test "a different answer keeps the costs before it, and hides its own" {
   expect_result(player, 5, "#4 cost 2, #5 cost 3")
 }
 
-test "a warning and a refusal come before the last choice, and S clears a refusal" {
+test "a refusal takes the place of the warning and the last choice, and S clears a refusal" {
   var player = player_after(:skeptic, "A>B C>A C>B C>D C>E")
   player.restart()
   player.say("A>B C>A")
-  expect player.shows("already settle") and not player.shows("Last time")
+  expect player.shows("already settle") and player.shows("Last time you chose C.")
   player.say("B>C")
   expect player.shows("Refused!") and not player.shows("Last time")
   expect_no_slip_to_go_to(edit player)

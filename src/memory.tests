@@ -94,13 +94,13 @@ test "a game that ends on ↓ has its slips and sets the best, and the next one 
   expect_nothing_to_replay(edit player)
 }
 
-test "the memory lasts through the menu, a warning comes first, and ↑ takes back one answer" {
+test "the memory lasts through the menu, shows under a warning, and ↑ takes back one answer" {
   var player = player_after(:skeptic, ["A>B C>A C>B C>D", "B>A"])
   player.resume_from_menu()
   expect_given_again(edit player, "C>B")
   expect player.shows("A or C?")
     and player.shows("already settle")
-    and not player.shows("Last time")
+    and player.shows("Last time you chose C.")
   expect_given_again(edit player, "C>A C>D")
   expect player.shows("Score 4 of")
 

@@ -193,9 +193,10 @@ fn expect_true_advice(player: Player) {
 
   is_settled = model.follows(player.answers, question.left, question.right)
     or model.follows(player.answers, question.right, question.left)
+  last_time = player.rewound.first() else player.remembered()
   advice = if is_settled {
     "Your answers already settle this one. Don't contradict yourself!"
-  } else if (player.rewound.first() else player.remembered()) is some(before) {
+  } else if last_time is some(before) {
     cost = match player.learned.get(before) {
       none => ""
       some(0) => ", which cost nothing"
@@ -212,7 +213,13 @@ fn expect_true_advice(player: Player) {
     "The boxes have no weights yet. Say whatever keeps the machine asking."
   }
 
-  expect message(player) == ["", advice, ""]
+  reminder = if is_settled and last_time is some(before) {
+    "Last time you chose {letter(before.heavier)}."
+  } else {
+    ""
+  }
+
+  expect message(player) == ["", advice, reminder]
 }
 
 // The rows inside each pane.

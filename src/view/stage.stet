@@ -108,6 +108,7 @@ fn show_advice(game: Game, question: Question) {
   ui.label("")
   if game.story.relates(question.left, question.right) {
     centered([run("Your answers already settle this one. Don't contradict yourself!", prize)])
+    if game.last_choice() is some(side) { centered([run("{recall(question.answer(side))}.")]) }
   } else if game.last_choice() is some(side) {
     centered([run(reminder(question.answer(side), game.costs.get(game.score())))])
   } else if game.story.answers.last() is some(last) {
@@ -119,9 +120,11 @@ fn show_advice(game: Game, question: Question) {
   }
 }
 
+fn recall(before: Answer) -> Text { "Last time you chose {name(before.heavier)}" }
+
 // If an answer cost nothing, the other one can't be crueler.
 fn reminder(before: Answer, cost: Int?) -> Text {
-  chose = "Last time you chose {name(before.heavier)}"
+  chose = recall(before)
   nudge = "Would {name(before.lighter)} be crueler?"
   match cost {
     none => "{chose}. {nudge}"
