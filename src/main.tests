@@ -2,6 +2,7 @@
 import sockets { FakeSignals }
 import system { FakeEnv, FakeLog, FakeStdin, FakeStdout }
 import unix { FakeTerminal }
+import extra/tui
 
 with Env = FakeEnv.new(),
   Log = FakeLog.new(),
@@ -49,4 +50,31 @@ test "the terminal is put back after SIGTERM" {
 test "it says so if there's no terminal" {
   Terminal.attached = false
   expect main() == 1 and Log.lines.any(line => line.contains("can't use the terminal"))
+}
+
+const escape = "\x1b"
+const up = "\x1b[A"
+const down = "\x1b[B"
+
+// The last screen of a fresh program at 80 by 23. These writes arrive 80 ms apart, which is long
+// enough for an Esc to be read alone, and then Ctrl-C ends it.
+fn screen_after(writes: [Str]) -> Text {
+  run_as_written()
+  Terminal.rows = 23
+  Stdout.out.clear()
+  for at, keys in writes { Stdin.after(1s + 80ms * at, keys) }
+  Stdin.after(1m, "\x03")
+  expect main() == 130
+
+  // What's drawn is lost when the terminal leaves its alternate screen.
+  var screen = tui.Pane.new(80, 23, 0)
+  _ = screen.push(Stdout.out.cut_bytes("\x1b[?1049l").0)
+  screen.frame(0).text()
+}
+
+test "Esc and ↑ in one write open the menu and move in it" {
+  menu = screen_after(["\ra", escape + up])
+  expect menu.contains("The Detective   the middle one        [-/7]")
+  expect menu.contains("Enter drops your game against the Skeptic with 5 boxes.")
+  expect screen_after(["\ra", escape + up, down, "\r"]).contains("Score 1 of")
 }
