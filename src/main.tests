@@ -78,3 +78,31 @@ test "Esc and ↑ in one write open the menu and move in it" {
   expect menu.contains("Enter drops your game against the Skeptic with 5 boxes.")
   expect screen_after(["\ra", escape + up, down, "\r"]).contains("Score 1 of")
 }
+
+// Each character of ASCII, one from outside it, and each form of the arrows and the keypad's Enter.
+fn all_keys() -> List<Text> {
+  var keys = List.filled_by(128, code => "{Char(u8(code))}") + ["é", "\x1bOM"]
+  for last in "ABCD".chars { keys += ["\x1b[{last}", "\x1bO{last}"] }
+  keys
+}
+
+test "Esc and any key do the same together as apart, in the game, the menu and the question" {
+  set_time_limit(120s)
+  (before, key) = (each("\ra", "\ram", "\raq"), each(all_keys()))
+  expect screen_after([before, escape + key]) == screen_after([before, escape, key])
+}
+
+test "the codes of other keys, and a terminal's replies, aren't taken for Esc and letters" {
+  code = each(
+    "\x1b[1;3A",
+    "\x1b[1;5D",
+    "\x1b[3~",
+    "\x1b[F",
+    "\x1bOQ",
+    "\x1b[[A",
+    "\x1b]11;rgb:aaaa/bbbb/cccc\x1b\\",
+  )
+
+  before = each("\ra", "\raq")
+  expect screen_after([before, code]) == screen_after([before])
+}
