@@ -82,4 +82,6 @@ it lowered the reach, and a *slip* is an answer that cost something.
 - Each key is answered within a quarter of a second, on every level, and nothing is worked out at
   the start.
 - Each capital does exactly what its small letter does, so that every key works with Caps Lock on.
-- Esc and a key that follows it within 50 ms are read as Alt and that key, which does nothing.
+- Esc and the key after it count as two keys, in order, however close together they come, so Alt and
+  a letter is Esc and that letter. A terminal's code for a key or a reply, such as Esc [ A for ↑, is
+  still read as one.

@@ -4,6 +4,10 @@ import system { FakeEnv, FakeLog, FakeStdin, FakeStdout }
 import unix { FakeTerminal }
 import extra/tui
 
+const escape = "\x1b"
+const up = "\x1b[A"
+const down = "\x1b[B"
+
 with Env = FakeEnv.new(),
   Log = FakeLog.new(),
   Signals = FakeSignals.new(),
@@ -34,9 +38,9 @@ test "with something to lose, q asks, and y is a success but Ctrl-C isn't" {
   expect main() == status and Terminal.mode is :normal and Stdout.out.contains("Quit?")
 }
 
-test "Ctrl-C never asks, and isn't a success" {
+test "Ctrl-C never asks, even right after Esc, and isn't a success" {
   run_as_written()
-  Stdin.after(1s, each("", "\raaaa", "\raaaam") + "\x03")
+  Stdin.after(1s, each("", "\raaaa", "\raaaam") + each("", escape) + "\x03")
   expect main() == 130 and not Stdout.out.contains("Quit?")
 }
 
@@ -52,10 +56,6 @@ test "it says so if there's no terminal" {
   expect main() == 1 and Log.lines.any(line => line.contains("can't use the terminal"))
 }
 
-const escape = "\x1b"
-const up = "\x1b[A"
-const down = "\x1b[B"
-
 // The last screen of a fresh program at 80 by 23. These writes arrive 80 ms apart, which is long
 // enough for an Esc to be read alone, and then Ctrl-C ends it.
 fn screen_after(writes: [Str]) -> Text {
@@ -66,9 +66,9 @@ fn screen_after(writes: [Str]) -> Text {
   Stdin.after(1m, "\x03")
   expect main() == 130
 
-  // What's drawn is lost when the terminal leaves its alternate screen.
+  // What's drawn would be lost if this terminal left its alternate screen.
   var screen = tui.Pane.new(80, 23, 0)
-  _ = screen.push(Stdout.out.cut_bytes("\x1b[?1049l").0)
+  _ = screen.push(Stdout.out.replace("\x1b[?1049l", ""))
   screen.frame(0).text()
 }
 
@@ -89,6 +89,9 @@ fn all_keys() -> List<Text> {
 test "Esc and any key do the same together as apart, in the game, the menu and the question" {
   set_time_limit(120s)
   (before, key) = (each("\ra", "\ram", "\raq"), each(all_keys()))
+
+  // Ctrl-C ends the program before the next screen is drawn, so it has a test of its own, above.
+  if key == "\x03" { return }
   expect screen_after([before, escape + key]) == screen_after([before, escape, key])
 }
 

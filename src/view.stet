@@ -63,7 +63,7 @@ fn confirm_quit(edit app: App) {
   ui.text("Y quits. N or Esc goes back.", align: :center)
   ui.spacer()
   if is_letter_pressed('y', help: "quit") { ui.quit() }
-  if is_letter_pressed('n', help: "go back") or ui.is_pressed(:escape, help: "go back") {
+  if is_letter_pressed('n', help: "go back") or is_escape_pressed(help: "go back") {
     app.cancel_quitting()
   }
 }
@@ -87,7 +87,7 @@ fn show_game(edit app: App) {
   answer_keys(edit app, move)
   rewind_keys(edit app)
   if move is :ask(_, _) and ui.is_pressed(:char('?'), help: "hint") { app.take_hint() }
-  if is_letter_pressed('m', help: "menu") or ui.is_pressed(:escape) { app.open_menu() }
+  if is_letter_pressed('m', help: "menu") or is_escape_pressed() { app.open_menu() }
 }
 
 fn header(game: Game, best: Int?) {
@@ -157,6 +157,14 @@ fn is_arrow_pressed(key: Key, symbol: Char, help: Str) -> Bool {
 fn is_letter_pressed(letter: Char, help: Str = "") -> Bool {
   ui.is_pressed(:char(letter.lower_ascii()), help: help)
     or ui.is_pressed(:char(letter.upper_ascii()))
+}
+
+// Esc with O or [ begins a key's code, so even with Alt turned off, those two arrive as Alt keys
+// when no code follows. Neither O nor [ does anything here, which leaves just the Esc.
+fn is_escape_pressed(help: Str = "") -> Bool {
+  ui.is_pressed(:escape, help: help)
+    or ui.is_pressed(:char('O'), mods: :alt)
+    or ui.is_pressed(:char('['), mods: :alt)
 }
 
 // Some terminals send Backspace as Ctrl-H.

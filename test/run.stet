@@ -67,8 +67,8 @@ fn main() {
   wait_for(terminal, edit screen, "Score 0 of a possible 16")
   expect_prompt_answer(terminal, edit screen, "?", "A can reach 16.   Choosing B can reach 15.")
 
-  // These two would take longest without the book.
-  terminal.add("m{up}\ra".bytes)
+  // These two would take longest without the book. Esc and ↑ arrive together.
+  terminal.add("\x1b{up}\ra".bytes)
   wait_for(terminal, edit screen, "Score 1 of a possible 21")
   expect_prompt_answer(terminal, edit screen, "?", "B can reach 20.   Choosing C can reach 21.")
   terminal.add("m{down.repeat(4)}\ra".bytes)

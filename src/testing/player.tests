@@ -86,7 +86,7 @@ pub fn Player.new(level: Level) -> Player {
 }
 
 pub fn Player.press(edit self, keys: Str) {
-  @session.send_keys(keys)
+  @session.send_keys(keys, uses_alt: false)
   @screen = draw(edit @session, edit @app)
 }
 
