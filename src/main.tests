@@ -109,3 +109,15 @@ test "the codes of other keys, and a terminal's replies, aren't taken for Esc an
   before = each("\ra", "\raq")
   expect screen_after([before, code]) == screen_after([before])
 }
+
+test "an arrow whose first byte is 80 ms early opens the menu, and Enter undoes that" {
+  rest = each("[A", "OA", "[B", "[C", "[D")
+  expect screen_after(["\raaaa", escape, rest]).contains("enter resume")
+  resumed = screen_after(["\raaaa", escape, rest, "\r"])
+  expect resumed.contains("#2 cost 1, #3 cost 2, #4 cost 3") and resumed == screen_after(["\raaaa"])
+}
+
+test "no key works in a paste, not even Ctrl-C, until its closing code comes" {
+  expect screen_after(["\ra\x1b[200~", up, "qy", "\x03", "\x1b[201~", "c"])
+    == screen_after(["\rac"])
+}
