@@ -43,15 +43,14 @@ pub type App {
   // A game forgets a pair only if she chooses another level, or gives up a helped game.
   claim every method {
     keeps_pairs(old @game, @game)
-      or (@game.level != (old @game).level and old @choice == @game.level)
+      or chose_another(old self, self)
       or ((old @game).is_helped and not @game.is_helped)
   }
   // Opening the menu, moving in it and closing it leave the best scores alone, and the game too,
   // unless she chooses another level.
   claim every method {
     if @choice != old @choice {
-      identical(@best, old @best)
-        and (identical(@game, old @game) or @game.level != (old @game).level)
+      identical(@best, old @best) and (identical(@game, old @game) or chose_another(old self, self))
     }
   }
   // Asking whether to quit, and going back, change nothing else.
@@ -60,6 +59,13 @@ pub type App {
       identical(self, App { ..old self, is_confirming_quit: @is_confirming_quit })
     }
   }
+
+// The menu has closed on a level that wasn't her game's, and that level has taken its place.
+spec fn chose_another(before: App, after: App) -> Bool {
+  before.choice == after.game.level
+    and after.choice is none
+    and after.game.level != before.game.level
+}
 
 spec fn keeps_pairs(before: Game, after: Game) -> Bool {
   after.level == before.level and every pair, _ in before.chosen { after.chosen.has(pair) }
