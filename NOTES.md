@@ -1,7 +1,10 @@
 # Notes
 
 ## Open questions about the spec
-None.
+- Should a delayed arrow be harmless at the question whether to quit? Its first byte is read as Esc,
+  which goes back to the game, and its last, A to D, then chooses that box if it's being asked about.
+  Those bytes are the same as a real Esc, [ and letter, and delayed arrows are to stay as they are, so
+  for now README.md only warns of it.
 
 ## Rules that must always hold
 1. An answer that contradicts my earlier ones, even through a long chain, is refused, and changes

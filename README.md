@@ -19,10 +19,14 @@ menu shows the most that each level can score, and you earn a star by reaching i
 | r | Rewind to the start, or if you took a hint, start a new game |
 | s | Rewind to just before your latest known slip |
 | ? | Take a hint |
-| m or Esc | Open the menu, where the arrows choose and Enter plays |
-| q | Quit |
+| m or Esc | Open the menu, where the arrows choose and Enter plays or resumes |
+| q | Quit. If you'd lose a best score or an answer, it asks first: y quits, and n or Esc goes back |
+| Ctrl-C | Quit without asking |
 
-The letters work with Caps Lock on too.
+The letters work with Caps Lock on too. Alt and a letter counts as Esc and that letter.
+
+In the menu, Enter on your game's own level returns to that game, finished or not. On any other level
+it drops your game, and the menu warns of that if the game remembers any answer.
 
 For a first try, press Enter, `b` and `c`. Then press `a`, which is refused, since you've said that
 C > B > A.
@@ -42,12 +46,21 @@ slips, and the tape of answers marks them with ✗. Press `s` to go back to the 
 other answer. What a new answer costs is hidden until you finish a game with it.
 
 A different answer drops the later ones from the tape, but the game remembers what you last said
-about each pair. When that pair comes up again, ↓ gives the same answer. It isn't help, and it counts
-as a new answer: its cost is hidden, and it's refused if it contradicts your story as it now stands.
-A new game remembers nothing.
+about each pair. When that pair comes up again, the screen recalls that answer, and ↓ gives it again.
+It isn't help, and it counts as a new answer: its cost is hidden, and it's refused if it contradicts
+your story as it now stands. A new game remembers nothing.
 
 `?` shows the reach after each of the two answers. That makes the game *helped*, so it sets no best
 score and earns no star, however far you rewind.
+
+## On a poor connection
+The program can't tell these from a real Esc or a slow paste.
+- **An arrow that arrives in pieces can open the menu.** If its first byte comes more than 50 ms before
+  the rest, it's read as Esc. Enter undoes that, and returns to your game. At the question whether to
+  quit, that Esc goes back instead, and the arrow's last byte, A to D, may then choose that box. ↑
+  takes that answer back.
+- **A paste that never ends locks the keys.** Once a paste has begun, no key works until its closing
+  code comes, not even Ctrl-C. If it never does, close the terminal, or `kill` the program from another.
 
 ## What's proved
 Your *story* is the answers that you've given and not taken back. The *tape* is your story, followed
@@ -82,13 +95,21 @@ by the rewound answers that wait to be replayed.
 - No cost becomes known at any other time. An answer forgets only the costs of the answers that it
   drops from the tape, and a rewind or a hint forgets none.
 
+**The menu and quitting**
+- Opening the menu, moving about in it and closing it on your game's own level change nothing in that
+  game, finished or not, or in your best scores. Choosing another level leaves the best scores alone.
+- A game forgets a pair only when another level is chosen in the menu, or a helped game gives way to a
+  new one.
+- If you have a best score or a remembered answer, Q doesn't quit at once.
+- Being asked whether to quit, and going back, change nothing else: not the game, the best scores, the
+  menu's selection, a refusal or a hint.
+
 **Where the proofs stop.** These are only tested:
 - Which key does what, and all that's drawn, including the star.
 - That a machine always has a move.
 - That the top scores, the hints and each answer's own cost are right.
 - That a best score is one that you really scored.
-- That opening the menu and moving about in it leave your game and its memory alone. Closing it on the
-  same level is proved to resume an unfinished game.
+- That Q asks just when there's something to lose, and that only Y or Ctrl-C then quits.
 - That after a rewind the machine acts as if you'd never given that answer, and that rewound answers
   wait on the tape and come back in order.
 
@@ -112,22 +133,29 @@ game.stet calls the search for a reach.
 - **Each machine's step, piles and next question,** in every game of five or seven boxes, and in random
   games of nine. The Prosecutor's are tested in every game of nine too, as is when it stops.
 - **The game's screen at 80 by 23,** after each key of every game of five boxes, of every game against
-  the Prosecutor, and of random games of all levels, with rewinds, replays, S and hints. Every hint
-  with five boxes is taken too, and ↓ is tried at each of those questions. A test player keeps her own
-  record of her answers, and judges by it the goal, the score, the advice, the warning of a settled
-  question, the refusal, the hint, the costs, both panes, the tape, the weights and the help line. That
-  includes which boxes are highlighted or marked as said, and that a box could take each place that's
-  shown.
+  the Prosecutor, and of random games of all levels, with rewinds, replays, S, hints, the menu and Q.
+  Every hint with five boxes is taken too, and ↓ is tried at each of those questions. A test player
+  keeps her own record of her answers, and judges by it the goal, the score, the advice, the warning
+  of a settled question, the refusal, the hint, the costs, both panes, the tape, the weights and the
+  help line. That includes which boxes are highlighted or marked as said, and that a box could take
+  each place that's shown.
 - **That the result has room for every slip.** No game has more than seven.
 - **That a refusal's chain is a shortest one, and is drawn whole with each answer's number,** in all
   of those games. So that covers every chain that the Prosecutor leads to.
+- **That ↓ gives just the answer that the screen recalls,** in every game of five boxes, and in random
+  games of all levels.
+- **The menu's warning, and what it calls Enter,** for each level that's being played and each that's
+  selected.
 - **That 80 by 23 shows all that 80 by 24 does,** after each key of random games of all levels.
 - **What each key does,** in the forms that terminals usually send and with Caps Lock on, at each
   point of one game of nine boxes against each machine, with and without a hint, and in the menu. Also
-  at a remembered pair, where that answer would be accepted and where it would be refused.
-- **By examples:** the menu, which games set a best score, windows of other sizes, and on a real
-  terminal, one whole game, the longest game from memory, the longest refusal, and that the slowest
-  hints and ending each take under a quarter of a second.
+  at a remembered pair, where that answer would be accepted and where it would be refused, with and
+  without something to lose, and at the question whether to quit.
+- **That Esc and a second key do the same together as apart,** for each ASCII character, the arrows and
+  Enter, in the game, the menu and that question.
+- **By examples:** the menu, which games set a best score, windows of other sizes, a delayed arrow, an
+  open paste, and on a real terminal, one whole game, the longest game from memory, the longest
+  refusal, and that the slowest hints and ending each take under a quarter of a second.
 
 ## The code
 | In src/ | What it has |
@@ -140,4 +168,6 @@ game.stet calls the search for a reach.
 | app.stet, view.stet, view/ | The menu's state, the keys and the screens |
 | screen.tests, testing/ | The test player, and the plain models that judge what she sees |
 | prosecutor.tests, hindsight.tests, hint.tests, memory.tests | Some whole games, written out |
+| menu.tests, quit.tests | Visits to the menu, and the question whether to quit |
+| main.tests | The whole program on a fake terminal: how it exits, and keys that arrive together or late |
 | keys.tests | What each key is meant to do, and the forms that it arrives in |
