@@ -1,6 +1,7 @@
 // Games with hints, played by the keys and read from a screen of 80 by 23.
 import ./level { Level, Row }
 import ./machine { Machine }
+import ./testing/codes { down, enter, up }
 import ./testing/player { Player }
 
 fn player_after(machine: Machine, row: Row, answers: Str) -> Player {
@@ -28,7 +29,7 @@ test "a hint takes a refusal's place, and the top score with help earns nothing"
   expect not player.shows("★") and not player.shows("best")
   player.press("m")
   expect player.shows("[-/6]") and not player.shows("★")
-  player.press("\rr")
+  player.press("{enter}r")
   expect player.shows("Score 0 of") and not player.shows("Helped")
 }
 
@@ -69,7 +70,7 @@ test "a key that does nothing leaves a hint, and the menu takes it away" {
   var player = player_after(:skeptic, :short, "")
   player.take_hint()
   hinted = copy player.screen
-  player.press(each("\x1b[A", "\x1b[B", "s", "c", "?"))
+  player.press(each(up, down, "s", "c", "?"))
   expect player.screen == hinted
 
   player.resume_from_menu()

@@ -4,6 +4,7 @@ import extra/term_ui as ui
 import ./app { App }
 import ./machine { Machine }
 import ./story { BoxId, max_boxes }
+import ./testing/codes { backspace, ctrl_h, down, enter, escape, left, right, up }
 import ./testing/model
 import ./testing/player { draw, letter }
 
@@ -48,13 +49,13 @@ fn all_keys() -> List<Key> {
 // is DEL on most terminals, and Ctrl-H on a VT100 and its like. Caps Lock makes a letter a capital.
 fn Key.forms(self) -> List<Text> {
   match self {
-    :left => ["\x1b[D", "\x1bOD"]
-    :right => ["\x1b[C", "\x1bOC"]
-    :up => ["\x1b[A", "\x1bOA"]
-    :down => ["\x1b[B", "\x1bOB"]
-    :backspace => ["\x7f", "\x08"]
-    :enter => ["\r", "\x1bOM"]
-    :escape => ["\x1b"]
+    :left => [left, "\x1bOD"]
+    :right => [right, "\x1bOC"]
+    :up => [up, "\x1bOA"]
+    :down => [down, "\x1bOB"]
+    :backspace => [backspace, ctrl_h]
+    :enter => [enter, "\x1bOM"]
+    :escape => [escape]
     :r => ["r", "R"]
     :s => ["s", "S"]
     :m => ["m", "M"]

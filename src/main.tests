@@ -3,10 +3,7 @@ import sockets { FakeSignals }
 import system { FakeEnv, FakeLog, FakeStdin, FakeStdout }
 import unix { FakeTerminal }
 import extra/tui
-
-const escape = "\x1b"
-const up = "\x1b[A"
-const down = "\x1b[B"
+import ./testing/codes { ctrl_c, down, enter, escape, up }
 
 with Env = FakeEnv.new(),
   Log = FakeLog.new(),
@@ -18,7 +15,7 @@ with Env = FakeEnv.new(),
 test "q quits, and the terminal is put back" {
   // If the q were lost, the program would rightly keep running.
   run_as_written()
-  Stdin.after(1s, "\r")
+  Stdin.after(1s, enter)
   Stdin.after(2s, "q")
   expect main() == 0 and Terminal.mode is :normal
   expect Stdout.out.contains("Which is heavier")
@@ -32,15 +29,16 @@ test "q quits the first menu at once" {
 
 test "with something to lose, q asks, and y is a success but Ctrl-C isn't" {
   run_as_written()
-  (keys, status) = each(("y", 0), ("\x03", 130))
-  Stdin.after(1s, each("\rbcaq", "\raaaam\x1b[B\rmq"))
+  (keys, status) = each(("y", 0), (ctrl_c, 130))
+  Stdin.after(1s, each("{enter}bcaq", "{enter}aaaam{down}{enter}mq"))
   Stdin.after(2s, keys)
   expect main() == status and Terminal.mode is :normal and Stdout.out.contains("Quit?")
 }
 
 test "Ctrl-C never asks, even right after Esc, and isn't a success" {
   run_as_written()
-  Stdin.after(1s, each("", "\raaaa", "\raaaam") + each("", escape) + "\x03")
+  before = each("", "{enter}aaaa", "{enter}aaaam") + each("", escape)
+  Stdin.after(1s, before + ctrl_c)
   expect main() == 130 and not Stdout.out.contains("Quit?")
 }
 
@@ -63,7 +61,7 @@ fn screen_after(writes: [Str]) -> Text {
   Terminal.rows = 23
   Stdout.out.clear()
   for at, keys in writes { Stdin.after(1s + 80ms * at, keys) }
-  Stdin.after(1m, "\x03")
+  Stdin.after(1m, ctrl_c)
   expect main() == 130
 
   // What's drawn would be lost if this terminal left its alternate screen.
@@ -73,10 +71,10 @@ fn screen_after(writes: [Str]) -> Text {
 }
 
 test "Esc and ↑ in one write open the menu and move in it" {
-  menu = screen_after(["\ra", escape + up])
+  menu = screen_after(["{enter}a", escape + up])
   expect menu.contains("The Detective   the middle one        [-/7]")
   expect menu.contains("Enter drops your game against the Skeptic with 5 boxes.")
-  expect screen_after(["\ra", escape + up, down, "\r"]).contains("Score 1 of")
+  expect screen_after(["{enter}a", escape + up, down, enter]).contains("Score 1 of")
 }
 
 // Each character of ASCII, one from outside it, and each form of the arrows and the keypad's Enter.
@@ -88,10 +86,10 @@ fn all_keys() -> List<Text> {
 
 test "Esc and any key do the same together as apart, in the game, the menu and the question" {
   set_time_limit(120s)
-  (before, key) = (each("\ra", "\ram", "\raq"), each(all_keys()))
+  (before, key) = (each("{enter}a", "{enter}am", "{enter}aq"), each(all_keys()))
 
   // Ctrl-C ends the program before the next screen is drawn, so it has a test of its own, above.
-  if key == "\x03" { return }
+  if key == ctrl_c { return }
   expect screen_after([before, escape + key]) == screen_after([before, escape, key])
 }
 
@@ -106,18 +104,19 @@ test "the codes of other keys, and a terminal's replies, aren't taken for Esc an
     "\x1b]11;rgb:aaaa/bbbb/cccc\x1b\\",
   )
 
-  before = each("\ra", "\raq")
+  before = each("{enter}a", "{enter}aq")
   expect screen_after([before, code]) == screen_after([before])
 }
 
 test "an arrow whose first byte is 80 ms early opens the menu, and Enter undoes that" {
   rest = each("[A", "OA", "[B", "[C", "[D")
-  expect screen_after(["\raaaa", escape, rest]).contains("enter resume")
-  resumed = screen_after(["\raaaa", escape, rest, "\r"])
-  expect resumed.contains("#2 cost 1, #3 cost 2, #4 cost 3") and resumed == screen_after(["\raaaa"])
+  expect screen_after(["{enter}aaaa", escape, rest]).contains("enter resume")
+  resumed = screen_after(["{enter}aaaa", escape, rest, enter])
+  expect resumed.contains("#2 cost 1, #3 cost 2, #4 cost 3")
+    and resumed == screen_after(["{enter}aaaa"])
 }
 
 test "no key works in a paste, not even Ctrl-C, until its closing code comes" {
-  expect screen_after(["\ra\x1b[200~", up, "qy", "\x03", "\x1b[201~", "c"])
-    == screen_after(["\rac"])
+  expect screen_after(["{enter}a\x1b[200~", up, "qy", ctrl_c, "\x1b[201~", "c"])
+    == screen_after(["{enter}ac"])
 }

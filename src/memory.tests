@@ -2,6 +2,7 @@
 // keys and read from a screen of 80 by 23.
 import ./level { Level, Row }
 import ./machine { Machine }
+import ./testing/codes { down, enter, up }
 import ./testing/player { Player }
 
 // Each try but the first begins with R.
@@ -89,7 +90,7 @@ test "a game that ends on ↓ has its slips and sets the best, and the next one 
   expect player.shows("best 4") and not player.shows("Helped")
 
   // She goes to another level, and comes back.
-  player.press("m\x1b[B\rm\x1b[A\r")
+  player.press("m{down}{enter}m{up}{enter}")
   expect player.shows("Score 0 of")
   expect_nothing_to_replay(edit player)
 }
@@ -144,7 +145,7 @@ test "the memory lasts through S, and a helped game that ends on ↓ sets no bes
 
 test "choosing another level forgets every pair" {
   var player = player_after(:skeptic, ["A>B", "B>A"])
-  player.press("m\x1b[B\r")
+  player.press("m{down}{enter}")
   expect player.shows("The Librarian") and player.shows("A or B?")
   expect not player.shows("replay") and not player.shows("Last time")
 }

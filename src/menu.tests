@@ -2,12 +2,8 @@
 // of 80 by 23.
 import ./level { Level, Row }
 import ./machine { Machine }
+import ./testing/codes { down, enter, escape, right, up }
 import ./testing/player { Player }
-
-const escape = "\x1b"
-const up = "\x1b[A"
-const down = "\x1b[B"
-const right = "\x1b[C"
 
 fn player_after(answers: Str) -> Player {
   var player = Player.new(Level { machine: :skeptic, row: :short })
@@ -16,10 +12,10 @@ fn player_after(answers: Str) -> Player {
 }
 
 // The warning has the row between the levels and the motto.
-fn expect_menu(player: Player, enter: Str, warning: Str = "") {
+fn expect_menu(player: Player, offer: Str, warning: Str = "") {
   expect player.screen[19].text().trim() == warning
   expect player.screen[22].text().trim_end()
-    == "up previous  down next  left fewer boxes  right more boxes  enter {enter}  q quit"
+    == "up previous  down next  left fewer boxes  right more boxes  enter {offer}  q quit"
   expect player.shows("Choose a machine") and player.shows("”") and not player.shows("…")
 }
 
@@ -28,9 +24,9 @@ test "Enter returns to a finished game, whose slips can still be mended" {
   ending = copy player.screen
   player.press(escape)
   expect player.shows("[4/10]")
-  expect_menu(player, enter: "resume")
+  expect_menu(player, offer: "resume")
 
-  player.press("\r")
+  player.press(enter)
   expect player.shows("A is the heaviest.") and player.shows("#2 cost 1, #3 cost 2, #4 cost 3")
   expect player.screen == ending
 
@@ -60,12 +56,12 @@ test "the menu warns before Enter drops a game, even one whose answers are all r
   expect player.shows("[-/8]")
   expect_menu(player, "play", "Enter drops your game against the Skeptic with 5 boxes.")
   player.press(up)
-  expect_menu(player, enter: "resume")
+  expect_menu(player, offer: "resume")
 
-  player.press(down + "\r" + down)
+  player.press(down + enter + down)
   expect player.shows("The Librarian wants") and player.shows("Score 0 of")
   player.press("m" + up)
-  expect_menu(player, enter: "play")
+  expect_menu(player, offer: "play")
 }
 
 test "whatever is being played and whatever is selected, the menu says what Enter would do" {
@@ -81,16 +77,16 @@ test "whatever is being played and whatever is selected, the menu says what Ente
   player.press("m")
   for step in 0..Machine.all.size * Row.all.size {
     if not has_answered {
-      expect_menu(player, enter: "play")
+      expect_menu(player, offer: "play")
     } else if step == 0 {
-      expect_menu(player, enter: "resume")
+      expect_menu(player, offer: "resume")
     } else {
-      expect_menu(player, enter: "play", warning)
+      expect_menu(player, offer: "play", warning)
     }
 
     player.press(if (step + 1) % Row.all.size == 0 { right + down } else { right })
   }
 
-  player.press("\r")
+  player.press(enter)
   expect player.shows(if has_answered { "Score 1 of" } else { "Helped · Score 0 of" })
 }

@@ -1,10 +1,7 @@
 // Pressing Q with something to lose, played by the keys and read from a screen of 80 by 23.
 import ./level { Level }
+import ./testing/codes { down, enter, escape, up }
 import ./testing/player { Line, Player }
-
-const escape = "\x1b"
-const up = "\x1b[A"
-const down = "\x1b[B"
 
 fn player_after(answers: Str) -> Player {
   var player = Player.new(Level { machine: :skeptic, row: :short })
@@ -31,7 +28,7 @@ test "Q asks first, other keys do nothing, and going back keeps a refusal or a h
   expect player.shows("C  >  B  >  A") and player.shows("Score 2 of")
   if each(false, true) { player.take_hint() }
   before = copy player.screen
-  for key in ["q", "Q", "A", "C", up, "\r"] {
+  for key in ["q", "Q", "A", "C", up, enter] {
     player.press(key)
     expect_asked(player)
   }
@@ -44,7 +41,7 @@ test "Q asks first, other keys do nothing, and going back keeps a refusal or a h
 
 test "Q asks in the menu for a best score alone, and going back keeps the selection" {
   var player = player_after("A>B A>C A>D A>E")
-  player.press("m{down}\rm")
+  player.press("m{down}{enter}m")
   expect player.shows("[-/8]") and player.shows("enter play")
   player.press(each("", up))
   before = copy player.screen

@@ -2,11 +2,7 @@
 
 import ./level { Level, Row }
 import ./machine { Machine }
-
-const up = "\x1b[A"
-const down = "\x1b[B"
-const left = "\x1b[D"
-const right = "\x1b[C"
+import ./testing/codes { backspace, ctrl_h, down, enter, left, right, up }
 
 fn render(edit session: ui.Session, edit app: App) -> Text {
   session.render((edit provider) => with ui.View = edit provider { show(edit app) }).text()
@@ -15,7 +11,7 @@ fn render(edit session: ui.Session, edit app: App) -> Text {
 // Returns the text on the screen after the first level is started and these keys are typed.
 fn screen_after(keys: Str) -> Text {
   var app = App.new(), session = ui.Session.new((80, 23))
-  session.send_keys("\r" + keys)
+  session.send_keys(enter + keys)
   render(edit session, edit app)
 }
 
@@ -40,7 +36,7 @@ test "a question that's already settled has a warning, whichever box is the heav
   expect not screen_after("b").contains(warning)
 
   // The Auditor is told that B > A > C.
-  audit = screen_after("m" + up + up + "\rbaaa")
+  audit = screen_after("m" + up + up + "{enter}baaa")
   expect audit.contains("B or C?") and audit.contains(warning)
 }
 
@@ -52,14 +48,14 @@ test "the machine names its box, and the score is judged" {
 }
 
 test "a rewind asks the question again, and says what was chosen last time" {
-  screen = screen_after("bc" + each(up, "\x7f"))
+  screen = screen_after("bc" + each(up, backspace))
   expect screen.contains("Score 1 ") and screen.contains("Which is heavier, B or C?")
   expect screen.contains("Last time you chose C. Would B be crueler?")
   expect screen.contains("#1 B>A │ #2 C>B")
 }
 
 test "Backspace rewinds on a terminal that sends it as Ctrl-H" {
-  expect screen_after("bc\x08") == screen_after("bc" + up)
+  expect screen_after("bc{ctrl_h}") == screen_after("bc" + up)
 }
 
 test "replaying undoes a restart" {
@@ -74,7 +70,7 @@ test "a game can be played, restarted and left with Caps Lock on" {
   expect screen_after("BCR" + down + "M").contains("Choose a machine")
 
   var app = App.new(), session = ui.Session.new((80, 23))
-  session.send_keys(each("\rBCQY", "\rBCMQY"))
+  session.send_keys(each("{enter}BCQY", "{enter}BCMQY"))
   _ = render(edit session, edit app)
   expect session.has_quit()
 }
@@ -89,7 +85,7 @@ test "a rewind clears a refusal" { expect not screen_after("bca" + up).contains(
 
 test "a refusal keeps the tape, and is cleared by a replay, a restart or the menu" {
   rewound = "bcc" + up
-  key = each(down, "r", "m\r")
+  key = each(down, "r", "m{enter}")
   expect screen_after(rewound + "a").contains("Refused")
   expect screen_after(rewound + "a" + key) == screen_after(rewound + key)
 }
@@ -107,12 +103,12 @@ test "the plan pane marks the current step, and shows the machine's piles" {
 }
 
 test "the mark moves through the Judge's and the Referee's plans" {
-  judge = "m" + down.repeat(3) + "\r"
+  judge = "m" + down.repeat(3) + enter
   expect screen_after(judge).contains("▶ Award gold and silver")
   expect screen_after(judge + "a").contains("▶ Weigh the next box against silver")
   expect screen_after(judge + "ac").contains("▶ If it wins, weigh it against gold")
 
-  referee = "m" + down.repeat(4) + "\r"
+  referee = "m" + down.repeat(4) + enter
   expect screen_after(referee + "bda").contains("▶ Hold a knockout")
   expect screen_after(referee + "bdaa").contains("▶ Play off the boxes")
 }
@@ -134,15 +130,15 @@ test "the weights are shown only at the end" {
 }
 
 test "the menu chooses the machine and the row, and wraps around" {
-  screen = screen_after("m" + up + left + "\r")
+  screen = screen_after("m" + up + left + enter)
   expect screen.contains("The Detective wants the middle one") and screen.contains("│  I  │")
-  expect screen_after("m" + down + right + "\r").contains("Score 0 of a possible 14")
+  expect screen_after("m" + down + right + enter).contains("Score 0 of a possible 14")
 }
 
 test "the menu doesn't lose a game, finished or not, and R starts it again" {
-  expect screen_after("bcm\r") == screen_after("bc")
-  expect screen_after("aaaam\r") == screen_after("aaaa")
-  expect screen_after("aaaam\rr").contains("Score 0 of a possible 10, best 4")
+  expect screen_after("bcm{enter}") == screen_after("bc")
+  expect screen_after("aaaam{enter}") == screen_after("aaaa")
+  expect screen_after("aaaam{enter}r").contains("Score 0 of a possible 10, best 4")
 }
 
 test "only a finished game sets the best score, and a worse one doesn't lower it" {
@@ -154,15 +150,15 @@ test "only a finished game sets the best score, and a worse one doesn't lower it
 test "choosing another level drops the game, along with its tape and its refusal" {
   (away, back) = each((down, up), (right, left))
   played = each("bca", "bc" + up)
-  expect screen_after("{played}m{away}\rm{back}\r") == screen_after("")
+  expect screen_after("{played}m{away}{enter}m{back}{enter}") == screen_after("")
 }
 
 test "a level's best score is its own" {
-  menu = screen_after("aaaam{right}\raaaaaam{down}")
+  menu = screen_after("aaaam{right}{enter}aaaaaam{down}")
   expect menu.contains("The Skeptic     the heaviest          4/10        6/21        -/36 ")
   expect menu.contains("The Librarian   the heaviest           -/8       [-/14]       -/21 ")
   expect not menu.contains("★")
-  expect screen_after("aaaam{right}\r").contains("Score 0 of a possible 21\n")
+  expect screen_after("aaaam{right}{enter}").contains("Score 0 of a possible 21\n")
 }
 
 test "the menu gives each level's top score" {
@@ -202,9 +198,9 @@ test "a level has a star only for its top score, whichever level is selected" {
 
 test "Esc opens the menu on the level that's being played, where a game's keys do nothing" {
   var app = App.new(), session = ui.Session.new((80, 23))
-  session.send_keys(down + "\ra")
+  session.send_keys(down + "{enter}a")
   session.send_event(:key(:escape, :plain))
-  session.send_keys("abcr\x7f")
+  session.send_keys("abcr{backspace}")
   expect render(edit session, edit app).contains("[-/8]")
   expect app.game.score() == 1
 }
@@ -233,7 +229,7 @@ test "a window that's too small says so" {
   expect render(edit session, edit app).contains("Enlarge the window")
 
   // The game still plays, and still says so.
-  for key in ["\r", "a", "a", "a", "a", "q"] {
+  for key in [enter, "a", "a", "a", "a", "q"] {
     session.send_keys(key)
     expect render(edit session, edit app).contains("Enlarge the window")
   }
@@ -244,13 +240,13 @@ test "a window that's too small says so" {
 test "the warning names 80×23, and is only for a window that's under that" {
   (columns, rows) = (each(79, 80, 81), each(22, 23, 24))
   var app = App.new(), session = ui.Session.new((columns, rows))
-  session.send_keys(each("", "\r"))
+  session.send_keys(each("", enter))
   expect render(edit session, edit app).contains("Enlarge the window to 80×23 to see it all.")
     == (columns < 80 or rows < 23)
 }
 
 test "80 by 23 has room for the Gambler's plan and piles, and for nine boxes and their key" {
-  screen = screen_after("m" + up.repeat(3) + left + "\r")
+  screen = screen_after("m" + up.repeat(3) + left + enter)
   expect screen.contains("1 Bet on the leftmost box") and screen.contains("and bet again.")
   for label in ["Pivot", "Heavier", "Lighter", "To weigh", "Too heavy", "Too light"] {
     expect screen.contains("│ {label} ")
@@ -262,7 +258,7 @@ test "80 by 23 has room for the Gambler's plan and piles, and for nine boxes and
 
 test "a window that's large enough has the same screen, with margins" {
   var app = App.new(), session = ui.Session.new((100, 29))
-  session.send_keys("\rbca")
+  session.send_keys("{enter}bca")
   lines =
     render(edit session, edit app).lines()[3..26].map(line => "{line.trim_prefix(" ".repeat(10))}")
   expect lines.join("\n") == screen_after("bca").trim_end()

@@ -4,11 +4,7 @@ import net
 import settings
 import tasks
 import extra/tui
-
-const up = "\x1b[A"
-const down = "\x1b[B"
-const left = "\x1b[D"
-const right = "\x1b[C"
+import ../src/testing/codes { down, enter, escape, left, right, up }
 
 // Plays the program's output on `screen`, which is a terminal emulator, until that shows `text`.
 fn wait_for(terminal: net.Conn, edit screen: tui.Pane, text: Str) {
@@ -46,7 +42,7 @@ fn main() {
   wait_for(terminal, edit screen, "Choose a machine")
 
   // The longest game there is: the Skeptic with nine boxes, with a refusal and a rewind on the way.
-  terminal.add("{left}\rbca".bytes)
+  terminal.add("{left}{enter}bca".bytes)
   wait_for(terminal, edit screen, "C  >  B  >  A")
   terminal.add(up.bytes)
   wait_for(terminal, edit screen, "Score 1 of a possible 36")
@@ -60,7 +56,7 @@ fn main() {
   expect_prompt_answer(terminal, edit screen, down, "It needed 36 questions.")
 
   // The longest refusal there is, with Caps Lock on: the Prosecutor with nine boxes.
-  terminal.add("M{down}{down}\rABCDEFGHI".bytes)
+  terminal.add("M{down}{down}{enter}ABCDEFGHI".bytes)
   wait_for(terminal, edit screen, "A  >  B  >  C  >  D  >  E  >  F  >  G  >  H  >  I")
   wait_for(terminal, edit screen, "#1    #2    #3    #4    #5    #6    #7    #8")
   terminal.add("R".bytes)
@@ -68,15 +64,15 @@ fn main() {
   expect_prompt_answer(terminal, edit screen, "?", "A can reach 16.   Choosing B can reach 15.")
 
   // These two would take longest without the book. Esc and ↑ arrive together.
-  terminal.add("\x1b{up}\ra".bytes)
+  terminal.add("{escape}{up}{enter}a".bytes)
   wait_for(terminal, edit screen, "Score 1 of a possible 21")
   expect_prompt_answer(terminal, edit screen, "?", "B can reach 20.   Choosing C can reach 21.")
-  terminal.add("m{down.repeat(4)}\ra".bytes)
+  terminal.add("m{down.repeat(4)}{enter}a".bytes)
   wait_for(terminal, edit screen, "Score 1 of a possible 36")
   expect_prompt_answer(terminal, edit screen, "?", "A can reach 36.   Choosing C can reach 29.")
 
   // The slowest hint and ending are the Auditor's, just past the book.
-  terminal.add("m{down}\r{arrows("RLRRRRLL")}".bytes)
+  terminal.add("m{down}{enter}{arrows("RLRRRRLL")}".bytes)
   wait_for(terminal, edit screen, "Score 8 of a possible 36")
   expect_prompt_answer(terminal, edit screen, "?", "can reach 36.")
   terminal.add(arrows("LLRRRRRRRRRRRLLRRLRLRRRLRRL").bytes)

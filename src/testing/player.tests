@@ -9,12 +9,8 @@ import ../move { Question, Side }
 import ../reach
 import ../story { Answer, BoxId, Story }
 import ../view
+import ./codes { down, enter, left, right, up }
 import ./model
-
-const up = "\x1b[A"
-const down = "\x1b[B"
-const left = "\x1b[D"
-const right = "\x1b[C"
 
 pub const letters = "ABCDEFGHI"
 
@@ -81,7 +77,7 @@ pub type Player {
 // Chooses the level from the menu, and starts it.
 pub fn Player.new(level: Level) -> Player {
   var player = Player { app: App.new(), session: ui.Session.new((80, 23)), level }
-  player.press(down.repeat(Int(level.machine)) + right.repeat(Int(level.row)) + "\r")
+  player.press(down.repeat(Int(level.machine)) + right.repeat(Int(level.row)) + enter)
   player
 }
 
@@ -238,7 +234,7 @@ fn Player.clear_message(edit self) { (@refused, @is_reading_hint) = (none, false
 
 // Opens the menu, and closes it again.
 pub fn Player.resume_from_menu(edit self) {
-  @press("m\r")
+  @press("m{enter}")
   @clear_message()
 }
 
