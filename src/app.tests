@@ -1,6 +1,6 @@
 import extra/term_ui as ui
 import ./story { Answer, BoxId }
-import ./testing/player { draw }
+import ./testing/layout { draw }
 import ./testing/refusal { read_refusal }
 
 // The Prosecutor's games are short. This draws long chains whose answers are far apart on a long

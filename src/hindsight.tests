@@ -12,7 +12,7 @@ fn player_after(machine: Machine, answers: Str) -> Player {
 
 fn expect_result(player: Player, points: Int, slips: Str) {
   expect player.shows("It needed {points} questions.")
-  expect player.screen[7].text().trim() == "✗ {slips}"
+  expect player.screen.slips().text().trim() == "✗ {slips}"
 }
 
 fn shows_any_cost(player: Player) -> Bool { player.shows("cost") or player.shows("✗") }
@@ -27,7 +27,8 @@ fn expect_no_slip_to_go_to(edit player: Player) {
 fn scores_after_s(edit player: Player, presses: Int) -> List<Int> {
   List.filled_by(presses, _ => {
     player.rewind_to_slip()
-    player.screen[0].text().cut_text("Score ").1?.cut(' ').0.to_int() else panic("it has no score")
+    player.screen.header().text().cut_text("Score ").1?.cut(' ').0.to_int()
+      else panic("it has no score")
   })
 }
 

@@ -48,7 +48,7 @@ test "a game stays helped until R starts a new one, which can earn the star" {
 
   player.restart()
   fresh = copy player.screen
-  expect not player.shows("Helped") and player.screen[21].text().is_blank()
+  expect not player.shows("Helped") and player.screen.tape().text().is_blank()
   player.replay()
   expect player.screen == fresh
 

@@ -5,8 +5,9 @@ import ./app { App }
 import ./machine { Machine }
 import ./story { BoxId, max_boxes }
 import ./testing/codes { backspace, ctrl_h, down, enter, escape, left, right, up }
+import ./testing/layout { draw }
 import ./testing/model
-import ./testing/player { draw, letter }
+import ./testing/player { letter }
 
 type Key =
   | left

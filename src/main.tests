@@ -56,7 +56,7 @@ test "it says so if there's no terminal" {
 
 // The last screen of a fresh program at 80 by 23. These writes arrive 80 ms apart, which is long
 // enough for an Esc to be read alone, and then Ctrl-C ends it.
-fn screen_after(writes: [Str]) -> Text {
+fn last_screen(writes: [Str]) -> Text {
   run_as_written()
   Terminal.rows = 23
   Stdout.out.clear()
@@ -71,14 +71,14 @@ fn screen_after(writes: [Str]) -> Text {
 }
 
 test "Esc and ↑ in one write open the menu and move in it" {
-  menu = screen_after(["{enter}a", escape + up])
+  menu = last_screen(["{enter}a", escape + up])
   expect menu.contains("The Detective   the middle one        [-/7]")
   expect menu.contains("Enter drops your game against the Skeptic with 5 boxes.")
-  expect screen_after(["{enter}a", escape + up, down, enter]).contains("Score 1 of")
+  expect last_screen(["{enter}a", escape + up, down, enter]).contains("Score 1 of")
 }
 
 // Each character of ASCII, one from outside it, and each form of the arrows and the keypad's Enter.
-fn all_keys() -> List<Text> {
+fn all_codes() -> List<Text> {
   var keys = List.filled_by(128, code => "{Char(u8(code))}") + ["é", "\x1bOM"]
   for last in "ABCD".chars { keys += ["\x1b[{last}", "\x1bO{last}"] }
   keys
@@ -86,11 +86,11 @@ fn all_keys() -> List<Text> {
 
 test "Esc and any key do the same together as apart, in the game, the menu and the question" {
   set_time_limit(120s)
-  (before, key) = (each("{enter}a", "{enter}am", "{enter}aq"), each(all_keys()))
+  (before, key) = (each("{enter}a", "{enter}am", "{enter}aq"), each(all_codes()))
 
   // Ctrl-C ends the program before the next screen is drawn, so it has a test of its own, above.
   if key == ctrl_c { return }
-  expect screen_after([before, escape + key]) == screen_after([before, escape, key])
+  expect last_screen([before, escape + key]) == last_screen([before, escape, key])
 }
 
 test "the codes of other keys, and a terminal's replies, aren't taken for Esc and letters" {
@@ -105,18 +105,18 @@ test "the codes of other keys, and a terminal's replies, aren't taken for Esc an
   )
 
   before = each("{enter}a", "{enter}aq")
-  expect screen_after([before, code]) == screen_after([before])
+  expect last_screen([before, code]) == last_screen([before])
 }
 
 test "an arrow whose first byte is 80 ms early opens the menu, and Enter undoes that" {
   rest = each("[A", "OA", "[B", "[C", "[D")
-  expect screen_after(["{enter}aaaa", escape, rest]).contains("enter resume")
-  resumed = screen_after(["{enter}aaaa", escape, rest, enter])
+  expect last_screen(["{enter}aaaa", escape, rest]).contains("enter resume")
+  resumed = last_screen(["{enter}aaaa", escape, rest, enter])
   expect resumed.contains("#2 cost 1, #3 cost 2, #4 cost 3")
-    and resumed == screen_after(["{enter}aaaa"])
+    and resumed == last_screen(["{enter}aaaa"])
 }
 
 test "no key works in a paste, not even Ctrl-C, until its closing code comes" {
-  expect screen_after(["{enter}a\x1b[200~", up, "qy", ctrl_c, "\x1b[201~", "c"])
-    == screen_after(["{enter}ac"])
+  expect last_screen(["{enter}a\x1b[200~", up, "qy", ctrl_c, "\x1b[201~", "c"])
+    == last_screen(["{enter}ac"])
 }

@@ -23,7 +23,7 @@ fn expect_given_again(edit player: Player, answers: Str) {
     score = player.answers.size + 1
     expect player.shows("↓ replay")
     player.replay()
-    expect player.screen[21].text().trim_end().trim_suffix("✗").ends_with("#{score} {answer}")
+    expect player.screen.tape().text().trim_end().trim_suffix("✗").ends_with("#{score} {answer}")
     expect player.shows("Score {score} of")
   }
 }
@@ -36,7 +36,7 @@ fn expect_nothing_to_replay(edit player: Player) {
 
 fn expect_result(player: Player, points: Int, slips: Str) {
   expect player.shows("It needed {points} questions.")
-  expect player.screen[7].text().trim() == "✗ {slips}"
+  expect player.screen.slips().text().trim() == "✗ {slips}"
 }
 
 test "the advice recalls the latest accepted answer about the pair, without its cost" {
@@ -166,37 +166,32 @@ test "a remembered answer that contradicts the story is refused, just as its arr
 
 const settled = "Your answers already settle this one. Don't contradict yourself!"
 
-// The three rows between the boxes and the panes.
-fn expect_advice(player: Player, rows: [Str; 3]) {
-  for at, row in rows { expect player.screen[5 + at].text().trim() == row }
-}
-
 test "a settled question shows the answer that ↓ will give, even one that will be refused" {
   var player = player_after(:skeptic, ["A>B A>C", "B>A C>B"])
   expect player.shows("A or C?") and player.shows("↓ replay")
-  expect_advice(player, ["", settled, "Last time you chose A."])
+  expect player.screen.message() == ["", settled, "Last time you chose A."]
   player.replay()
   expect player.shows("C  >  B  >  A") and player.shows("Score 2 of")
   expect not player.shows("already settle") and not player.shows("Last time")
 
   player.rewind()
   player.replay()
-  expect_advice(player, ["", settled, "Last time you chose A."])
+  expect player.screen.message() == ["", settled, "Last time you chose A."]
   player.say("C>A")
   player.rewind()
-  expect_advice(player, ["", settled, "Last time you chose C."])
+  expect player.screen.message() == ["", settled, "Last time you chose C."]
   expect_given_again(edit player, "C>A")
 }
 
 test "a settled question recalls only an answer that was given, with no cost, and not with a hint" {
   var player = player_after(:skeptic, ["B>A C>B"])
-  expect_advice(player, ["", settled, ""])
+  expect player.screen.message() == ["", settled, ""]
   player.say("C>A C>D C>E")
   expect player.shows("It needed 5 questions.")
 
   player.restart()
   for _ in 0..2 { player.replay() }
-  expect_advice(player, ["", settled, "Last time you chose C."])
+  expect player.screen.message() == ["", settled, "Last time you chose C."]
   player.take_hint()
   expect player.shows("Hint:") and not player.shows("already settle")
   expect not player.shows("Last time")

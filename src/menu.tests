@@ -11,10 +11,9 @@ fn player_after(answers: Str) -> Player {
   player
 }
 
-// The warning has the row between the levels and the motto.
 fn expect_menu(player: Player, offer: Str, warning: Str = "") {
-  expect player.screen[19].text().trim() == warning
-  expect player.screen[22].text().trim_end()
+  expect player.screen.menu_warning().text().trim() == warning
+  expect player.screen.help().text().trim_end()
     == "up previous  down next  left fewer boxes  right more boxes  enter {offer}  q quit"
   expect player.shows("Choose a machine") and player.shows("”") and not player.shows("…")
 }

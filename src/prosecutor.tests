@@ -65,7 +65,7 @@ test "the cruelest game of nine boxes, whose weights agree with all sixteen answ
   player = player_after(:long, "A>B C>B C>D E>D E>F G>F G>H I>H A>C A>E G>A I>G I>D I>B I>C I>E")
   expect_named(player, "I", points: 16, has_star: true)
 
-  weights = player.screen[5].text().words().filter_map(word => word.to_int())
+  weights = player.screen.weights().text().words().filter_map(word => word.to_int())
   expect player.answers.size == 16
   expect player.answers.all(answer => weights[answer.heavier] > weights[answer.lighter])
 }

@@ -1,7 +1,8 @@
 // Pressing Q with something to lose, played by the keys and read from a screen of 80 by 23.
 import ./level { Level }
 import ./testing/codes { down, enter, escape, up }
-import ./testing/player { Line, Player }
+import ./testing/layout { Screen }
+import ./testing/player { Player }
 
 fn player_after(answers: Str) -> Player {
   var player = Player.new(Level { machine: :skeptic, row: :short })
@@ -9,8 +10,8 @@ fn player_after(answers: Str) -> Player {
   player
 }
 
-fn written_rows(screen: [Line]) -> List<Text> {
-  screen.map(line => "{line.text().trim()}").filter(text => not text.is_empty())
+fn written_rows(screen: Screen) -> List<Text> {
+  screen.lines.map(line => "{line.text().trim()}").filter(text => not text.is_empty())
 }
 
 fn expect_asked(player: Player) {

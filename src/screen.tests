@@ -4,9 +4,10 @@ import ./level { Level }
 import ./machine { Machine }
 import ./move { Pile, Progress, Question, pile }
 import ./story { Answer, BoxId }
+import ./testing/layout { Line, Screen }
 import ./testing/model
 import ./testing/plans { Position, expect_true_progress }
-import ./testing/player { Line, Player, box_named, letter, reach_of }
+import ./testing/player { Player, box_named, letter, reach_of }
 import ./testing/refusal { read_refusal }
 import ./view/look { alarm }
 
@@ -46,8 +47,10 @@ test "and throughout a game of any level" (level: Level, seed: u64) {
 fn expect_no_blind_replay(player: Player) {
   if player.refused is not none or player.is_reading_hint { return }
 
-  recalled =
-    message(player).join(" ").cut_text("Last time you chose ").1.map(rest => box_named(rest[..1]))
+  recalled = player.screen.message()
+    .join(" ")
+    .cut_text("Last time you chose ").1
+    .map(rest => box_named(rest[..1]))
   var after = copy player
   after.replay()
   expect_true_screen(after)
@@ -79,13 +82,13 @@ test "80 by 23 shows all that 80 by 24 does" (level: Level, seed: u64) {
 fn expect_nothing_hidden(player: Player) {
   taller = player.screen_in((80, 24))
   for (from, to) in [(0, 42), (42, 80)] {
-    expect written_rows(player.screen, from, to) == written_rows(taller, from, to)
+    expect rows_with_content(player.screen, from, to) == rows_with_content(taller, from, to)
   }
 }
 
 // These columns of each row that has more in them than a pane's sides.
-fn written_rows(screen: [Line], from: Int, to: Int) -> List<Line> {
-  screen
+fn rows_with_content(screen: Screen, from: Int, to: Int) -> List<Line> {
+  screen.lines
     .map(line => line.part(from, to))
     .filter(line => line.chars.any(char => char != ' ' and char != '│'))
 }
@@ -106,20 +109,22 @@ fn expect_true_screen(player: Player) {
 
 fn expect_true_goal(player: Player) {
   level = player.level
-  expect player.screen[0].text().starts_with("{level.machine.title} wants {wanted_box(level)} ")
+  expect player.screen.header()
+    .text()
+    .starts_with("{level.machine.title} wants {wanted_box(level)} ")
 }
 
 fn expect_true_score(player: Player) {
   best = if player.best is some(points) { ", best {points}" } else { "" }
   score = " Score {player.answers.size} of a possible {player.level.cruelest()}{best}"
-  expect player.screen[0].text().ends_with(score)
-  expect player.screen[0].text().contains(" Helped ·{score}") == player.is_helped
+  expect player.screen.header().text().ends_with(score)
+  expect player.screen.header().text().contains(" Helped ·{score}") == player.is_helped
 }
 
 // Each arrow is under the box that its key chooses, and no weight is given away.
 fn expect_true_question(player: Player) {
   question = player.question() else return
-  (names, arrows) = (player.screen[3].chars, player.screen[4].chars)
+  (names, arrows) = (player.screen.box_names().chars, player.screen.box_arrows().chars)
   for (arrow, box) in [('←', question.left), ('→', question.right)] {
     expect "{names[arrows.find(arrow) else panic("an arrow is missing")]}" == letter(box)
   }
@@ -127,10 +132,11 @@ fn expect_true_question(player: Player) {
   // Those two boxes stand out, each in the style that the question gives it.
   expect highlighted_boxes(player) == [question.left, question.right]
   for box in [question.left, question.right] {
-    expect player.screen[3].style_of(letter(box)) == player.screen[1].style_of(letter(box))
+    expect player.screen.box_names().style_of(letter(box))
+      == player.screen.speech().style_of(letter(box))
   }
 
-  expect not player.screen.any(line => line.text().contains("kg"))
+  expect not player.screen.lines.any(line => line.text().contains("kg"))
 }
 
 fn expect_true_help(player: Player) {
@@ -149,24 +155,21 @@ fn expect_true_help(player: Player) {
   if not player.rewound.is_empty() or player.remembered() is not none { help.add("↓ replay  ") }
   if not player.slips().is_empty() { help.add("s back to slip  ") }
   if player.question() is not none { help.add("? hint  ") }
-  expect player.screen[22].text().trim_end() == help + "m menu  q quit"
+  expect player.screen.help().text().trim_end() == help + "m menu  q quit"
 }
 
 // The boxes that have a thick border.
 fn highlighted_boxes(player: Player) -> List<BoxId> {
   model.row(player.level.row.size)
-    .filter(box => player.screen[3].text().contains("┃  {letter(box)}  ┃"))
+    .filter(box => player.screen.box_names().text().contains("┃  {letter(box)}  ┃"))
 }
-
-// The three rows between the boxes and the panes.
-fn message(player: Player) -> List<Text> { player.screen[5..8].map(line => "{line.text().trim()}") }
 
 fn expect_true_refusal(player: Player) {
   if player.refused is some(answer) {
     chain = read_refusal(player.screen, player.answers, answer)
     expect model.distance(player.answers, answer.lighter, answer.heavier) == chain.size - 1
   } else {
-    expect not player.screen.any(line => line.styles.has(alarm))
+    expect not player.screen.lines.any(line => line.styles.has(alarm))
   }
 }
 
@@ -183,7 +186,7 @@ fn expect_true_hint(player: Player) {
     "Choosing {letter(heavier)} can reach {points}."
   })
 
-  expect message(player)
+  expect player.screen.message()
     == ["", "Hint: the highest score that you could still end on", outlooks.join("   ")]
 }
 
@@ -219,20 +222,15 @@ fn expect_true_advice(player: Player) {
     ""
   }
 
-  expect message(player) == ["", advice, reminder]
+  expect player.screen.message() == ["", advice, reminder]
 }
-
-// The rows inside each pane.
-fn left_pane(player: Player) -> List<Line> { player.screen[9..20].map(line => line.part(2, 40)) }
-
-fn right_pane(player: Player) -> List<Line> { player.screen[9..20].map(line => line.part(44, 78)) }
 
 fn expect_true_plan(player: Player) {
   question = player.question() else return
 
   // A step begins with its number or the mark, and may wrap. A pile begins with its label.
   var marks = List<Char>(), steps = List<Text>(), piles = List<Pile>()
-  for line in left_pane(player) {
+  for line in player.screen.left_pane() {
     words = line.part(2, 38).text()
     match line.chars[0] {
       '1'..='3' | '▶' => {
@@ -275,7 +273,7 @@ fn expect_true_implications(player: Player) {
   answers = player.answers
   row = model.row(player.level.row.size)
   places = model.possible_places(answers, row.size)
-  pane = right_pane(player)
+  pane = player.screen.right_pane()
 
   expect pane[0].text().words().list() == ["heavier", "box", "lighter", "places"]
 
@@ -309,7 +307,7 @@ fn expect_true_implications(player: Player) {
 fn expect_true_tape(player: Player) {
   score = player.answers.size
   all = player.answers + player.rewound
-  tape = player.screen[21]
+  tape = player.screen.tape()
   numbers = tape.text().split('#').filter_map(entry => entry.cut(' ').0.to_int())
   expect numbers.size == min(all.size, 8)
   expect score == 0 or numbers.has(score)
@@ -328,7 +326,7 @@ fn expect_true_ending(player: Player) {
   if player.question() is not none { return }
 
   (answers, level) = (player.answers, player.level)
-  (name, goal) = player.screen[1].text().trim().trim_prefix("“At last! ").cut(' ')
+  (name, goal) = player.screen.speech().text().trim().trim_prefix("“At last! ").cut(' ')
   expect goal == "is {wanted_box(level)}.”" and highlighted_boxes(player) == [box_named(name)]
   expect model.possible_places(answers, level.row.size)[box_named(name)] == [wanted_place(level)]
 
@@ -348,7 +346,7 @@ fn expect_true_ending(player: Player) {
 
   // The message's first row has the weights.
   expect shortfall >= 0
-    and message(player)[1..] == [
+    and player.screen.message()[1..] == [
       "It needed {answers.size} questions{help}. {verdict}",
       if slips.is_empty() { "" } else { "✗ {listed}" },
     ]
@@ -358,17 +356,18 @@ fn expect_true_ending(player: Player) {
 fn expect_true_weights(player: Player) {
   row = model.row(player.level.row.size)
   weights = row.map(box => {
-    column = player.screen[3].chars.find(Char(letter(box)[0])) else panic("a box is missing")
-    label = player.screen[5].part(column - 2, column + 3).text()
+    column =
+      player.screen.box_names().chars.find(Char(letter(box)[0])) else panic("a box is missing")
+    label = player.screen.weights().part(column - 2, column + 3).text()
     label.trim_suffix(" kg").to_int() else panic("{label} isn't a weight")
   })
 
-  expect message(player)[0] == weights.map(weight => "{weight} kg").join("   ")
+  expect player.screen.message()[0] == weights.map(weight => "{weight} kg").join("   ")
   expect player.answers.all(answer => weights[answer.heavier] > weights[answer.lighter])
   expect Set.of(weights).size == row.size and weights.all(weight => weight > 0)
 
   // The pane has the same weights, heaviest first, and no bar is longer than the one above it.
-  lines = left_pane(player).map(line => line.text()).filter(text => not text.is_blank())
+  lines = player.screen.left_pane().map(line => line.text()).filter(text => not text.is_blank())
   expect lines.map(text => "{text.cut_text("■").0.trim()}")
     == row.sorted_by(box => -weights[box]).map(box => "{letter(box)}  {weights[box]} kg")
   bars = lines.map(text => text.count("■"))

@@ -3,17 +3,7 @@
 import ./level { Level, Row }
 import ./machine { Machine }
 import ./testing/codes { backspace, ctrl_h, down, enter, left, right, up }
-
-fn render(edit session: ui.Session, edit app: App) -> Text {
-  session.render((edit provider) => with ui.View = edit provider { show(edit app) }).text()
-}
-
-// Returns the text on the screen after the first level is started and these keys are typed.
-fn screen_after(keys: Str) -> Text {
-  var app = App.new(), session = ui.Session.new((80, 23))
-  session.send_keys(enter + keys)
-  render(edit session, edit app)
-}
+import ./testing/layout { draw, screen_after }
 
 test "an arrow or a box's letter answers, and other letters don't" {
   expect screen_after("").contains("Which is heavier, A or B?")
@@ -71,7 +61,7 @@ test "a game can be played, restarted and left with Caps Lock on" {
 
   var app = App.new(), session = ui.Session.new((80, 23))
   session.send_keys(each("{enter}BCQY", "{enter}BCMQY"))
-  _ = render(edit session, edit app)
+  _ = draw(edit session, edit app)
   expect session.has_quit()
 }
 
@@ -201,14 +191,14 @@ test "Esc opens the menu on the level that's being played, where a game's keys d
   session.send_keys(down + "{enter}a")
   session.send_event(:key(:escape, :plain))
   session.send_keys("abcr{backspace}")
-  expect render(edit session, edit app).contains("[-/8]")
+  expect draw(edit session, edit app).text().contains("[-/8]")
   expect app.game.score() == 1
 }
 
 test "nothing is cut off at 80 by 23 or 24, in any level" {
   var app = App.new(), session = ui.Session.new((80, each(23, 24)))
   app.move_choice(machines: each(0..Machine.all.size), rows: each(0..Row.all.size))
-  expect not render(edit session, edit app).contains("…")
+  expect not draw(edit session, edit app).text().contains("…")
 
   // Of any two turns, at least one is accepted.
   app.play()
@@ -216,7 +206,7 @@ test "nothing is cut off at 80 by 23 or 24, in any level" {
     session.send_keys(if turn % 2 == 0 { left } else { right })
 
     // The tape marks its own scrolling with an ellipsis.
-    expect not render(edit session, edit app).replace("\n…", "").contains("…")
+    expect not draw(edit session, edit app).text().replace("\n…", "").contains("…")
   }
 
   expect app.game.move() is :announce(_)
@@ -226,12 +216,12 @@ test "a window that's too small says so" {
   size =
     each((79, 23), (79, 24), (80, 22), (80, 12), (80, 5), (80, 1), (20, 14), (200, 8), (20, 60))
   var app = App.new(), session = ui.Session.new(size)
-  expect render(edit session, edit app).contains("Enlarge the window")
+  expect draw(edit session, edit app).text().contains("Enlarge the window")
 
   // The game still plays, and still says so.
   for key in [enter, "a", "a", "a", "a", "q"] {
     session.send_keys(key)
-    expect render(edit session, edit app).contains("Enlarge the window")
+    expect draw(edit session, edit app).text().contains("Enlarge the window")
   }
 
   expect app.game.move() == :announce(0)
@@ -241,7 +231,7 @@ test "the warning names 80×23, and is only for a window that's under that" {
   (columns, rows) = (each(79, 80, 81), each(22, 23, 24))
   var app = App.new(), session = ui.Session.new((columns, rows))
   session.send_keys(each("", enter))
-  expect render(edit session, edit app).contains("Enlarge the window to 80×23 to see it all.")
+  expect draw(edit session, edit app).text().contains("Enlarge the window to 80×23 to see it all.")
     == (columns < 80 or rows < 23)
 }
 
@@ -259,19 +249,21 @@ test "80 by 23 has room for the Gambler's plan and piles, and for nine boxes and
 test "a window that's large enough has the same screen, with margins" {
   var app = App.new(), session = ui.Session.new((100, 29))
   session.send_keys("{enter}bca")
-  lines =
-    render(edit session, edit app).lines()[3..26].map(line => "{line.trim_prefix(" ".repeat(10))}")
+  lines = draw(edit session, edit app)
+    .text()
+    .lines()[3..26]
+    .map(line => "{line.trim_prefix(" ".repeat(10))}")
   expect lines.join("\n") == screen_after("bca").trim_end()
   expect not screen_after("bca").contains("Enlarge")
 }
 
 test "any keys can be pressed on a screen of any size" (columns: u8, rows: u8, choices: List<u8>) {
   var app = App.new(), session = ui.Session.new((Int(columns), Int(rows)))
-  _ = render(edit session, edit app)
+  _ = draw(edit session, edit app)
   for choice in choices.first_items(100) {
     events = session.active_events()
     session.send_event(events[choice % events.size])
-    _ = render(edit session, edit app)
+    _ = draw(edit session, edit app)
     expect app.game.score() <= app.game.level.cruelest()
   }
 }
@@ -291,14 +283,14 @@ test "the weights and the implications on the screen agree with every answer" (
     }
   }
 
-  lines = render(edit session, edit app).lines()
-  weights = lines[5].words().filter_map(word => word.to_int())
+  screen = draw(edit session, edit app)
+  weights = screen.weights().text().words().filter_map(word => word.to_int())
   answers = app.game.story.answers
   expect weights.size == level.row.size
   expect answers.all(answer => weights[answer.heavier] > weights[answer.lighter])
 
   for box in app.game.story.row() {
-    line = lines[10 + box].char_list()[44..67]
+    line = screen.right_pane()[1 + box].chars[..23]
     var above = Set.of([box]), below = Set.of([box])
     for _ in 0..level.row.size {
       above.extend(
@@ -319,6 +311,6 @@ test "the weights and the implications on the screen agree with every answer" (
 test "the first menu offers to play, and warns of nothing" {
   var app = App.new(), session = ui.Session.new((80, 23))
   session.send_keys(each("", down, down + up))
-  menu = render(edit session, edit app)
+  menu = draw(edit session, edit app).text()
   expect menu.contains("enter play  q quit") and not menu.contains("drops")
 }

@@ -2,14 +2,13 @@
 // has said, so that tests can judge the screen by that, and not by the game's state.
 import random
 import extra/term_ui as ui
-import extra/tui { Style }
 import ../app { App }
 import ../level { Level }
 import ../move { Question, Side }
 import ../reach
 import ../story { Answer, BoxId, Story }
-import ../view
 import ./codes { down, enter, left, right, up }
+import ./layout { Screen, draw }
 import ./model
 
 pub const letters = "ABCDEFGHI"
@@ -20,41 +19,6 @@ pub fn box_named(name: Str) -> BoxId {
   BoxId(letters.find_bytes(name) else panic("no box is named {name}"))
 }
 
-// Some cells of one row of the screen.
-pub data Line { chars: List<Char>, styles: List<Style> }
-
-pub fn Line.text(self) -> Text {
-  var text = ""
-  for char in @chars { text.push_char(char) }
-  text
-}
-
-pub fn Line.part(self, from: Int, to: Int) -> Line {
-  Line { chars: @chars[from..to], styles: @styles[from..to] }
-}
-
-// The style that this text begins in.
-pub fn Line.style_of(self, wanted: Str) -> Style {
-  text = @text()
-  at = text.find_bytes(wanted) else panic("{wanted} isn't in {text}")
-  @styles[text[..at].char_count()]
-}
-
-pub fn draw(edit session: ui.Session, edit app: App) -> List<Line> {
-  frame = session.render((edit provider) => with ui.View = edit provider { view.show(edit app) })
-  frame.runs().map(runs => {
-    var line = Line { chars: [], styles: [] }
-    for run in runs {
-      line.chars.extend(run.text.char_list())
-      line.styles.grow_to(line.chars.size, run.style)
-    }
-
-    line.chars.grow_to(frame.columns, ' ')
-    line.styles.grow_to(frame.columns, Style {})
-    line
-  })
-}
-
 // `rewound` has the answers that she took back, in the order that she gave them. `refused` is the
 // answer that her last key tried, if it contradicted the others. `learned` has the cost of each
 // answer on the tape that she has finished a game with. `history` has every answer that was
@@ -63,7 +27,7 @@ pub type Player {
   app: App,
   session: ui.Session,
   pub readonly level: Level,
-  pub readonly screen: List<Line> = [],
+  pub readonly screen: Screen = Screen {},
   pub readonly answers: List<Answer> = [],
   pub readonly rewound: List<Answer> = [],
   pub readonly refused: Answer? = none,
@@ -87,14 +51,14 @@ pub fn Player.press(edit self, keys: Str) {
 }
 
 // What she'd see now in a window of another size.
-pub fn Player.screen_in(self, size: (Size, Size)) -> List<Line> {
+pub fn Player.screen_in(self, size: (Size, Size)) -> Screen {
   var app = copy @app, session = ui.Session.new(size)
   draw(edit session, edit app)
 }
 
 // The question on the screen, or none if the machine has finished.
 pub fn Player.question(self) -> Question? {
-  speech = @screen[1].text()
+  speech = @screen.speech().text()
   names = try speech.trim().strip_prefix("“Which is heavier, ")
   [first, "or", second] = names.trim_suffix("?”").words().list() else panic("it asks {names}")
   Question { left: box_named(first), right: box_named(second) }
@@ -181,7 +145,9 @@ pub fn Player.slips(self) -> List<(Int, Int)> {
   slips
 }
 
-pub fn Player.shows(self, text: Str) -> Bool { @screen.any(line => line.text().contains(text)) }
+pub fn Player.shows(self, text: Str) -> Bool {
+  @screen.lines.any(line => line.text().contains(text))
+}
 
 pub fn Player.has_quit(self) -> Bool { @session.has_quit() }
 

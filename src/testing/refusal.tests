@@ -1,11 +1,12 @@
 // Reads a refusal from the screen, as a player would.
 import ../story { Answer, BoxId }
 import ../view/look { alarm }
-import ./player { Line, box_named, letter }
+import ./layout { Screen }
+import ./player { box_named, letter }
 
 // Expects the screen to refuse this answer with a chain of the given ones, and returns that chain.
-pub fn read_refusal(screen: [Line], answers: [Answer], refused: Answer) -> List<BoxId> {
-  [verdict, boxes, numbers] = screen[5..8] else panic("it has three rows")
+pub fn read_refusal(screen: Screen, answers: [Answer], refused: Answer) -> List<BoxId> {
+  [verdict, boxes, numbers] = screen.message_lines() else panic("it has three rows")
   expect verdict.text().trim()
     == "Refused! {letter(refused.heavier)} can't be heavier than {letter(refused.lighter)}. You said:"
 
@@ -27,13 +28,14 @@ pub fn read_refusal(screen: [Line], answers: [Answer], refused: Answer) -> List<
   // The tape and the row mark the same chain. Its two ends are marked as the question's boxes.
   for answer in answers {
     entry = "{letter(answer.heavier)}>{letter(answer.lighter)}"
-    if screen[21].text().contains(entry) {
-      expect (screen[21].style_of(entry) == alarm) == links.has(answer)
+    if screen.tape().text().contains(entry) {
+      expect (screen.tape().style_of(entry) == alarm) == links.has(answer)
     }
   }
 
-  for name in screen[3].text().words().filter(word => word.is_ascii()) {
-    expect (screen[3].style_of(name) == alarm) == chain[1..chain.size - 1].has(box_named(name))
+  for name in screen.box_names().text().words().filter(word => word.is_ascii()) {
+    expect (screen.box_names().style_of(name) == alarm)
+      == chain[1..chain.size - 1].has(box_named(name))
   }
 
   chain
