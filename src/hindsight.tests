@@ -1,19 +1,8 @@
 // Games that end short and are looked back on, played by the keys and read from a screen of 80
 // by 23.
-import ./level { Level, Row }
+import ./level { Level }
 import ./machine { Machine }
-import ./testing/player { Player }
-
-fn player_after(machine: Machine, answers: Str) -> Player {
-  var player = Player.new(Level { machine, row: :short })
-  player.say(answers)
-  player
-}
-
-fn expect_result(player: Player, points: Int, slips: Str) {
-  expect player.shows("It needed {points} questions.")
-  expect player.screen.slips().text().trim() == "✗ {slips}"
-}
+import ./testing/player { Player, expect_result, player_after }
 
 fn shows_any_cost(player: Player) -> Bool { player.shows("cost") or player.shows("✗") }
 
@@ -33,7 +22,7 @@ fn scores_after_s(edit player: Player, presses: Int) -> List<Int> {
 }
 
 test "S goes back to the one slip, and the other answer earns the star" {
-  var player = player_after(:prosecutor, "A>B B>C C>D E>D A>E")
+  var player = player_after("A>B B>C C>D E>D A>E", :prosecutor)
   expect_result(player, 5, "#5 cost 1")
   expect scores_after_s(edit player, 1) == [4]
   expect player.shows("A or E?") and player.shows("Last time you chose A, which cost 1 point.")
@@ -44,7 +33,7 @@ test "S goes back to the one slip, and the other answer earns the star" {
 }
 
 test "S goes back one slip at a time, and replaying brings back the result" {
-  var player = player_after(:skeptic, "A>B A>C A>D")
+  var player = player_after("A>B A>C A>D")
   expect_no_slip_to_go_to(edit player)
   player.say("A>E")
   ending = copy player.screen
@@ -58,7 +47,7 @@ test "S goes back one slip at a time, and replaying brings back the result" {
 }
 
 test "the advice doesn't ask for a crueler answer than one that cost nothing" {
-  var player = player_after(:skeptic, "A>B A>C A>D A>E")
+  var player = player_after("A>B A>C A>D A>E")
   player.restart()
   expect player.shows("Last time you chose A, which cost nothing.") and not player.shows("crueler")
   player.replay()
@@ -66,7 +55,7 @@ test "the advice doesn't ask for a crueler answer than one that cost nothing" {
 }
 
 test "a different answer keeps the costs before it, and hides its own" {
-  var player = player_after(:skeptic, "A>B A>C A>D A>E")
+  var player = player_after("A>B A>C A>D A>E")
   expect scores_after_s(edit player, 2) == [3, 2]
   player.say("D>A")
   expect player.shows("#1 A>B   #2 A>C✗  #3 D>A ")
@@ -80,7 +69,7 @@ test "a different answer keeps the costs before it, and hides its own" {
 }
 
 test "a refusal takes the place of the warning and the last choice, and S clears a refusal" {
-  var player = player_after(:skeptic, "A>B C>A C>B C>D C>E")
+  var player = player_after("A>B C>A C>B C>D C>E")
   player.restart()
   player.say("A>B C>A")
   expect player.shows("already settle") and player.shows("Last time you chose C.")
@@ -88,7 +77,7 @@ test "a refusal takes the place of the warning and the last choice, and S clears
   expect player.shows("Refused!") and not player.shows("Last time")
   expect_no_slip_to_go_to(edit player)
 
-  player = player_after(:skeptic, "A>B A>C A>D A>E")
+  player = player_after("A>B A>C A>D A>E")
   expect scores_after_s(edit player, 2) == [3, 2]
   player.say("D>A B>D")
   expect player.shows("Refused!")
@@ -96,7 +85,7 @@ test "a refusal takes the place of the warning and the last choice, and S clears
 }
 
 test "no cost is shown until the game ends, and then each slip is listed and marked" {
-  var player = player_after(:skeptic, "A>B A>C A>D")
+  var player = player_after("A>B A>C A>D")
   expect not shows_any_cost(player)
   player.rewind()
   expect player.shows("Last time you chose A. Would") and not shows_any_cost(player)
@@ -107,7 +96,7 @@ test "no cost is shown until the game ends, and then each slip is listed and mar
 }
 
 test "a cost stays known through a restart, the menu, a replay and the same answer by hand" {
-  var player = player_after(:skeptic, "A>B A>C A>D A>E")
+  var player = player_after("A>B A>C A>D A>E")
   player.restart()
   player.resume_from_menu()
   player.replay()
@@ -117,7 +106,7 @@ test "a cost stays known through a restart, the menu, a replay and the same answ
 }
 
 test "an answer that was dropped from the tape is new when it's given again" {
-  var player = player_after(:skeptic, "A>B A>C A>D A>E")
+  var player = player_after("A>B A>C A>D A>E")
   for _ in 0..3 { player.rewind() }
   player.say("C>A")
   player.rewind()

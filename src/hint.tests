@@ -1,17 +1,10 @@
 // Games with hints, played by the keys and read from a screen of 80 by 23.
-import ./level { Level, Row }
 import ./machine { Machine }
 import ./testing/codes { down, enter, up }
-import ./testing/player { Player }
-
-fn player_after(machine: Machine, row: Row, answers: Str) -> Player {
-  var player = Player.new(Level { machine, row })
-  player.say(answers)
-  player
-}
+import ./testing/player { player_after }
 
 test "a hint takes a refusal's place, and the top score with help earns nothing" {
-  var player = player_after(:prosecutor, :short, "A>B B>C C>D E>D")
+  var player = player_after("A>B B>C C>D E>D", :prosecutor)
   player.take_hint()
   expect player.shows("Choosing A can reach 5.   Choosing E can reach 6.")
   expect player.shows("Helped · Score 4 of")
@@ -34,7 +27,7 @@ test "a hint takes a refusal's place, and the top score with help earns nothing"
 }
 
 test "a game stays helped until R starts a new one, which can earn the star" {
-  var player = player_after(:skeptic, :short, "A>B A>C A>D A>E")
+  var player = player_after("A>B A>C A>D A>E")
   ending = copy player.screen
   player.take_hint()
   expect player.screen == ending
@@ -57,7 +50,7 @@ test "a game stays helped until R starts a new one, which can earn the star" {
 }
 
 test "an earlier best and its star stay, though the same game is replayed with help" {
-  var player = player_after(:prosecutor, :short, "A>B B>C C>D E>D E>A E>C")
+  var player = player_after("A>B B>C C>D E>D E>A E>C", :prosecutor)
   player.rewind()
   player.take_hint()
   player.replay()
@@ -67,7 +60,7 @@ test "an earlier best and its star stay, though the same game is replayed with h
 }
 
 test "a key that does nothing leaves a hint, and the menu takes it away" {
-  var player = player_after(:skeptic, :short, "")
+  var player = player_after("")
   player.take_hint()
   hinted = copy player.screen
   player.press(each(up, down, "s", "c", "?"))
@@ -84,7 +77,7 @@ test "the first hints with nine boxes" {
     (Machine.gambler, "A>B", "Choosing A can reach 36.   Choosing C can reach 29."),
   )
 
-  var player = player_after(machine, :long, answers)
+  var player = player_after(answers, machine, :long)
   player.take_hint()
   expect player.shows(hint)
 }

@@ -1,20 +1,7 @@
 // Games in which a pair comes up again after its answer has dropped off the tape, played by the
 // keys and read from a screen of 80 by 23.
-import ./level { Level, Row }
-import ./machine { Machine }
 import ./testing/codes { down, enter, up }
-import ./testing/player { Player }
-
-// Each try but the first begins with R.
-fn player_after(machine: Machine, tries: [Str]) -> Player {
-  var player = Player.new(Level { machine, row: :short })
-  for at, answers in tries {
-    if at > 0 { player.restart() }
-    player.say(answers)
-  }
-
-  player
-}
+import ./testing/player { Player, expect_result, player_after }
 
 // Presses ↓ for each of these answers, and expects that to end the tape with it and score its
 // point.
@@ -34,13 +21,8 @@ fn expect_nothing_to_replay(edit player: Player) {
   expect player.screen == before and not player.shows("replay") and not player.shows("Last time")
 }
 
-fn expect_result(player: Player, points: Int, slips: Str) {
-  expect player.shows("It needed {points} questions.")
-  expect player.screen.slips().text().trim() == "✗ {slips}"
-}
-
 test "the advice recalls the latest accepted answer about the pair, without its cost" {
-  var player = player_after(:skeptic, ["A>B A>C A>D A>E", "A>B C>A B>C"])
+  var player = player_after("A>B A>C A>D A>E R A>B C>A B>C")
   expect player.shows("Refused!")
   player.restart()
   player.say("B>A")
@@ -54,7 +36,7 @@ test "the advice recalls the latest accepted answer about the pair, without its 
 }
 
 test "↓ brings back dropped answers, even from two tries ago, and their costs are hidden" {
-  var player = player_after(:prosecutor, ["A>B B>C C>D E>D A>E"])
+  var player = player_after("A>B B>C C>D E>D A>E", :prosecutor)
   expect_result(player, 5, "#5 cost 1")
   player.restart()
   player.say("B>A")
@@ -74,13 +56,13 @@ test "↓ brings back dropped answers, even from two tries ago, and their costs 
 }
 
 test "↓ gives the later of two answers about a pair" {
-  var player = player_after(:prosecutor, ["A>B B>C C>D", "B>A C>B", "A>B"])
+  var player = player_after("A>B B>C C>D R B>A C>B R A>B", :prosecutor)
   expect_given_again(edit player, "C>B C>D")
   expect_nothing_to_replay(edit player)
 }
 
 test "a game that ends on ↓ has its slips and sets the best, and the next one remembers nothing" {
-  var player = player_after(:gambler, ["B>A C>A D>A A>E"])
+  var player = player_after("B>A C>A D>A A>E", :gambler)
   player.rewind()
   player.rewind()
   player.say("A>D")
@@ -96,7 +78,7 @@ test "a game that ends on ↓ has its slips and sets the best, and the next one 
 }
 
 test "the memory lasts through the menu, shows under a warning, and ↑ takes back one answer" {
-  var player = player_after(:skeptic, ["A>B C>A C>B C>D", "B>A"])
+  var player = player_after("A>B C>A C>B C>D R B>A")
   player.resume_from_menu()
   expect_given_again(edit player, "C>B")
   expect player.shows("A or C?")
@@ -111,7 +93,7 @@ test "the memory lasts through the menu, shows under a warning, and ↑ takes ba
 }
 
 test "↓ takes a hint away but not the help, and R on a helped game forgets every pair" {
-  var player = player_after(:prosecutor, ["A>B B>C"])
+  var player = player_after("A>B B>C", :prosecutor)
   player.rewind()
   player.rewind()
   player.say("B>A")
@@ -127,14 +109,14 @@ test "↓ takes a hint away but not the help, and R on a helped game forgets eve
 }
 
 test "the memory lasts through S, and a helped game that ends on ↓ sets no best" {
-  var player = player_after(:skeptic, ["A>B A>C A>D A>E"])
+  var player = player_after("A>B A>C A>D A>E")
   for _ in 0..3 { player.rewind_to_slip() }
   player.say("C>A")
   player.rewind()
   player.say("A>C")
   expect_given_again(edit player, "A>D A>E")
 
-  player = player_after(:gambler, ["B>A C>A D>A A>E"])
+  player = player_after("B>A C>A D>A A>E", :gambler)
   player.rewind()
   player.rewind()
   player.say("A>D")
@@ -144,19 +126,19 @@ test "the memory lasts through S, and a helped game that ends on ↓ sets no bes
 }
 
 test "choosing another level forgets every pair" {
-  var player = player_after(:skeptic, ["A>B", "B>A"])
+  var player = player_after("A>B R B>A")
   player.press("m{down}{enter}")
   expect player.shows("The Librarian") and player.shows("A or B?")
   expect not player.shows("replay") and not player.shows("Last time")
 }
 
 test "a remembered answer that contradicts the story is refused, just as its arrow is" {
-  var player = player_after(:skeptic, ["A>B A>C", "B>A C>B"])
+  var player = player_after("A>B A>C R B>A C>B")
   expect player.shows("already settle") and player.shows("↓ replay")
   player.replay()
   expect player.shows("Refused! A can't be heavier than C.") and player.shows("C  >  B  >  A")
   expect player.shows("Score 2 of")
-  expect player.screen == player_after(:skeptic, ["A>B A>C", "B>A C>B A>C"]).screen
+  expect player.screen == player_after("A>B A>C R B>A C>B A>C").screen
 
   // It's still remembered, for a story that it fits.
   player.restart()
@@ -167,7 +149,7 @@ test "a remembered answer that contradicts the story is refused, just as its arr
 const settled = "Your answers already settle this one. Don't contradict yourself!"
 
 test "a settled question shows the answer that ↓ will give, even one that will be refused" {
-  var player = player_after(:skeptic, ["A>B A>C", "B>A C>B"])
+  var player = player_after("A>B A>C R B>A C>B")
   expect player.shows("A or C?") and player.shows("↓ replay")
   expect player.screen.message() == ["", settled, "Last time you chose A."]
   player.replay()
@@ -184,7 +166,7 @@ test "a settled question shows the answer that ↓ will give, even one that will
 }
 
 test "a settled question recalls only an answer that was given, with no cost, and not with a hint" {
-  var player = player_after(:skeptic, ["B>A C>B"])
+  var player = player_after("B>A C>B")
   expect player.screen.message() == ["", settled, ""]
   player.say("C>A C>D C>E")
   expect player.shows("It needed 5 questions.")

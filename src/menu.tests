@@ -3,13 +3,7 @@
 import ./level { Level, Row }
 import ./machine { Machine }
 import ./testing/codes { down, enter, escape, right, up }
-import ./testing/player { Player }
-
-fn player_after(answers: Str) -> Player {
-  var player = Player.new(Level { machine: :skeptic, row: :short })
-  player.say(answers)
-  player
-}
+import ./testing/player { Player, player_after }
 
 fn expect_menu(player: Player, offer: Str, warning: Str = "") {
   expect player.screen.menu_warning().text().trim() == warning

@@ -1,13 +1,5 @@
 // Whole games against the Prosecutor, played by the keys and read from a screen of 80 by 23.
-import ./level { Level, Row }
-import ./testing/player { Player }
-
-// Each answer is written as "A>B", and has to be about the two boxes that the machine asks about.
-fn player_after(row: Row, answers: Str) -> Player {
-  var player = Player.new(Level { machine: :prosecutor, row })
-  player.say(answers)
-  player
-}
+import ./testing/player { Player, player_after }
 
 fn expect_named(player: Player, name: Str, points: Int, has_star: Bool) {
   expect player.shows("“At last! {name} is the heaviest.”") and player.shows("Score {points} of")
@@ -15,7 +7,7 @@ fn expect_named(player: Player, name: Str, points: Int, has_star: Bool) {
 }
 
 test "a chain through all nine boxes is refused, and then shortened from its far end" {
-  var player = player_after(:long, "A>B B>C C>D D>E E>F F>G G>H H>I")
+  var player = player_after("A>B B>C C>D D>E E>F F>G G>H H>I", :prosecutor, :long)
   expect player.shows("Which is heavier, A or I?") and player.shows("▶ Cross-examine")
   expect player.shows("Your answers already settle this one.")
 
@@ -29,11 +21,11 @@ test "a chain through all nine boxes is refused, and then shortened from its far
 }
 
 test "with one box that never lost and no long chain, the neighbors are enough" {
-  expect_named(player_after(:short, "B>A C>B C>D D>E"), "C", points: 4, has_star: false)
+  expect_named(player_after("B>A C>B C>D D>E", :prosecutor), "C", points: 4, has_star: false)
 }
 
 test "a chain can run through the play-off, and a rewind leaves the best score" {
-  var player = player_after(:short, "A>B B>C C>D E>D")
+  var player = player_after("A>B B>C C>D E>D", :prosecutor)
   expect player.shows("Which is heavier, A or E?") and player.shows("▶ Weigh the two leftmost")
   expect player.shows("Never lost  A E  ")
 
@@ -52,17 +44,21 @@ test "a chain can run through the play-off, and a rewind leaves the best score" 
 }
 
 test "the leftmost of two far boxes is asked about, and that answer shortens the other's chain" {
-  player = player_after(:medium, "A>B B>C C>D D>E F>E G>F A>G A>D")
+  player = player_after("A>B B>C C>D D>E F>E G>F A>G A>D", :prosecutor, :medium)
   expect_named(player, "A", points: 8, has_star: false)
 }
 
 test "the cruelest game of seven boxes" {
-  player = player_after(:medium, "A>B C>B C>D E>D E>F G>F A>C E>A G>E G>B G>C")
+  player = player_after("A>B C>B C>D E>D E>F G>F A>C E>A G>E G>B G>C", :prosecutor, :medium)
   expect_named(player, "G", points: 11, has_star: true)
 }
 
 test "the cruelest game of nine boxes, whose weights agree with all sixteen answers" {
-  player = player_after(:long, "A>B C>B C>D E>D E>F G>F G>H I>H A>C A>E G>A I>G I>D I>B I>C I>E")
+  player = player_after(
+    "A>B C>B C>D E>D E>F G>F G>H I>H A>C A>E G>A I>G I>D I>B I>C I>E",
+    :prosecutor,
+    :long,
+  )
   expect_named(player, "I", points: 16, has_star: true)
 
   weights = player.screen.weights().text().words().filter_map(word => word.to_int())

@@ -1,14 +1,7 @@
 // Pressing Q with something to lose, played by the keys and read from a screen of 80 by 23.
-import ./level { Level }
 import ./testing/codes { down, enter, escape, up }
 import ./testing/layout { Screen }
-import ./testing/player { Player }
-
-fn player_after(answers: Str) -> Player {
-  var player = Player.new(Level { machine: :skeptic, row: :short })
-  player.say(answers)
-  player
-}
+import ./testing/player { Player, player_after }
 
 fn written_rows(screen: Screen) -> List<Text> {
   screen.lines.map(line => "{line.text().trim()}").filter(text => not text.is_empty())

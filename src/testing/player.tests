@@ -3,7 +3,8 @@
 import random
 import extra/term_ui as ui
 import ../app { App }
-import ../level { Level }
+import ../level { Level, Row }
+import ../machine { Machine }
 import ../move { Question, Side }
 import ../reach
 import ../story { Answer, BoxId, Story }
@@ -42,6 +43,13 @@ pub type Player {
 pub fn Player.new(level: Level) -> Player {
   var player = Player { app: App.new(), session: ui.Session.new((80, 23)), level }
   player.press(down.repeat(Int(level.machine)) + right.repeat(Int(level.row)) + enter)
+  player
+}
+
+// Starts a level, and gives these answers, which are written as for `say`.
+pub fn player_after(answers: Str, machine: Machine = :skeptic, row: Row = :short) -> Player {
+  var player = Player.new(Level { machine, row })
+  player.say(answers)
   player
 }
 
@@ -96,9 +104,14 @@ fn Player.note_attempt(edit self, answer: Answer) -> Bool {
 }
 
 // Tries each of these answers, such as "A>B C>B", and expects each to be about the two boxes that
-// the machine is asking about.
+// the machine is asking about. At an "R" among them, she presses that key.
 pub fn Player.say(edit self, answers: Str) {
   for answer in answers.words() {
+    if answer == "R" {
+      @restart()
+      continue
+    }
+
     (heavier, lighter) = (box_named(answer[..1]), box_named(answer[2..]))
     expect @question() == Question { left: min(heavier, lighter), right: max(heavier, lighter) }
     _ = @choose(if heavier < lighter { :left } else { :right })
@@ -147,6 +160,12 @@ pub fn Player.slips(self) -> List<(Int, Int)> {
 
 pub fn Player.shows(self, text: Str) -> Bool {
   @screen.lines.any(line => line.text().contains(text))
+}
+
+// The slips are written as the result lists them.
+pub fn expect_result(player: Player, points: Int, slips: Str) {
+  expect player.shows("It needed {points} questions.")
+  expect player.screen.slips().text().trim() == "✗ {slips}"
 }
 
 pub fn Player.has_quit(self) -> Bool { @session.has_quit() }
