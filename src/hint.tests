@@ -81,3 +81,16 @@ test "the first hints with nine boxes" {
   player.take_hint()
   expect player.shows(hint)
 }
+
+test "a refusal takes a hint's place, and neither is there after the menu and Q" {
+  var player = player_after("B>A C>B")
+  player.take_hint()
+  expect player.shows("Choosing A would be refused.   Choosing C can reach 10.")
+  player.say("A>C")
+  expect player.shows("C  >  B  >  A") and not player.shows("Choosing")
+
+  for key in ["m", "q", "n", enter] { player.press(key) }
+  expect player.screen.message()
+    == ["", "Your answers already settle this one. Don't contradict yourself!", ""]
+  expect player.shows("Helped · Score 2 of")
+}

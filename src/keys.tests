@@ -7,7 +7,7 @@ import ./story { BoxId, max_boxes }
 import ./testing/codes { backspace, ctrl_h, down, enter, escape, left, right, up }
 import ./testing/layout { draw }
 import ./testing/model
-import ./testing/player { letter }
+import ./testing/player { letter, player_after }
 
 type Key =
   | left
@@ -202,4 +202,13 @@ test "so does each key with nothing to lose, an answer, a best score or both, an
   expect broken_keys(app) == []
   app.ask_about_quitting()
   expect broken_keys(app) == []
+}
+
+// The help line lists the arrows by these symbols.
+test "an arrow's symbol, typed as text, does nothing" {
+  var player = player_after("A>B A>C")
+  player.rewind()
+  before = copy player.screen
+  player.press(each("←", "→", "↑", "↓"))
+  expect player.screen == before
 }

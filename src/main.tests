@@ -116,6 +116,17 @@ test "an arrow whose first byte is 80 ms early opens the menu, and Enter undoes 
     and resumed == last_screen(["{enter}aaaa"])
 }
 
+test "at the question whether to quit, a delayed ↑ goes back and chooses A, and ↑ undoes that" {
+  answered = last_screen(["{enter}aq", escape, "[A"])
+  expect answered.contains("#2 A>C") and answered.contains("Score 2 of")
+  expect last_screen(["{enter}aq", escape, "[A", up]) == last_screen(["{enter}aa", up])
+}
+
+test "an arrow whose last byte is 80 ms late opens the menu, and Enter undoes that" {
+  expect last_screen(["{enter}a", escape + "[", "A"]).contains("enter resume")
+  expect last_screen(["{enter}a", escape + "[", "A", enter]) == last_screen(["{enter}a"])
+}
+
 test "no key works in a paste, not even Ctrl-C, until its closing code comes" {
   expect last_screen(["{enter}a\x1b[200~", up, "qy", ctrl_c, "\x1b[201~", "c"])
     == last_screen(["{enter}ac"])

@@ -2,7 +2,7 @@
 // of 80 by 23.
 import ./level { Level, Row }
 import ./machine { Machine }
-import ./testing/codes { down, enter, escape, right, up }
+import ./testing/codes { down, enter, escape, left, right, up }
 import ./testing/player { Player, player_after }
 
 fn expect_menu(player: Player, offer: Str, warning: Str = "") {
@@ -82,4 +82,13 @@ test "whatever is being played and whatever is selected, the menu says what Ente
 
   player.press(enter)
   expect player.shows(if has_answered { "Score 1 of" } else { "Helped · Score 0 of" })
+}
+
+test "the menu warns on another row of the same machine, and offers to resume on the game's own" {
+  var player = player_after("A>B", :judge, :medium)
+  player.press("m" + left)
+  expect player.shows("The Judge       the runner-up         [-/7]")
+  expect_menu(player, "play", "Enter drops your game against the Judge with 7 boxes.")
+  player.press(right)
+  expect_menu(player, offer: "resume")
 }

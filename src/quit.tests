@@ -44,3 +44,14 @@ test "Q asks in the menu for a best score alone, and going back keeps the select
   player.press(each("N", escape))
   expect player.screen == before
 }
+
+test "a window that shrinks still asks whether to quit, and the refusal outlasts that" {
+  var player = player_after("B>A C>B A>C")
+  before = copy player.screen
+  player.press("q")
+  player.resize((60, 20))
+  expect player.shows("Enlarge the window to 80×23") and player.shows("Quit?")
+  player.press("n")
+  player.resize((80, 23))
+  expect player.screen == before and player.shows("Refused!")
+}

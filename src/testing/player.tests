@@ -58,6 +58,11 @@ pub fn Player.press(edit self, keys: Str) {
   @screen = draw(edit @session, edit @app)
 }
 
+pub fn Player.resize(edit self, size: (Size, Size)) {
+  @session.resize(size)
+  @screen = draw(edit @session, edit @app)
+}
+
 // What she'd see now in a window of another size.
 pub fn Player.screen_in(self, size: (Size, Size)) -> Screen {
   var app = copy @app, session = ui.Session.new(size)
