@@ -3,14 +3,15 @@ import ./game { Game, Hint }
 import ./level { Level, Row }
 import ./machine { Machine }
 import ./move { Side }
-import ./story { Chain, is_chain }
+import ./story { Answer, Chain, is_chain }
+
+// What she's told at a question. That's the usual advice, unless her last answer was refused
+// because of this chain, or she asked for a hint.
+pub type Message = advice | refusal(Chain) | hint(Hint)
 
 pub type App {
   pub readonly game: Game,
-  // Why the last answer was refused, or empty if it wasn't.
-  pub readonly refusal: Chain = [],
-  // The hint that's showing, if she asked for one at this question.
-  pub readonly hint: Hint? = none,
+  pub readonly message: Message = :advice,
   // The level that's selected in the menu, or none if the menu is closed.
   pub readonly choice: Level?,
   // Whether she's being asked whether to quit. The game or the menu waits behind the question.
@@ -19,14 +20,13 @@ pub type App {
   pub readonly best: Map<Level, Int> = Map(),
 }
   // A refusal never outlives the answers that it quotes.
-  claim if not @refusal.is_empty() {
-    @refusal.size > 1
-      and is_chain(@game.story.answers, @refusal, @refusal[0], @refusal[@refusal.size - 1])
+  claim if @message is :refusal(chain) {
+    chain.size > 1 and is_chain(@game.story.answers, chain, chain[0], chain[chain.size - 1])
   }
   // A best score is never lost or lowered.
   claim every method { keeps_best(old self, self) }
-  // Only a helped game shows a hint, and never with a refusal.
-  claim if @hint is not none { @game.is_helped and @refusal.is_empty() }
+  // Only a helped game shows a hint.
+  claim if @message is :hint(_) { @game.is_helped }
   // A helped game sets no best score.
   claim every method {
     if @game.is_helped or (old @game).is_helped { identical(@best, old @best) }
@@ -75,21 +75,24 @@ pub spec fn keeps_best(before: App, after: App) -> Bool {
   every level, points in before.best { after.best.get(level) is some(now) and now >= points }
 }
 
+// An answer that contradicts her story changes only the message, which has the whole chain. Any
+// other is added to the story.
+spec fn accepts_or_refuses(before: App, after: App, answer: Answer) -> Bool {
+  if before.game.story.implies(answer.lighter, answer.heavier) {
+    after.message is :refusal(chain)
+      and is_chain(after.game.story.answers, chain, answer.lighter, answer.heavier)
+      and identical(after, App { ..before, message: after.message })
+  } else {
+    after.message is :advice and after.game.story.answers == before.game.story.answers + [answer]
+  }
+}
+
 pub fn App.new() -> App {
   first = Level { machine: :skeptic, row: :short }
   App { game: Game.new(first), choice: first }
 }
 
-// Takes away the refusal or the hint.
-fn App.clear_message(edit self) {
-  @refusal.clear()
-  @hint = none
-}
-
-pub fn App.open_menu(edit self) {
-  @hint = none
-  @choice = @game.level
-}
+pub fn App.open_menu(edit self) { @choice = @game.level }
 
 // Moves the menu's selection, which wraps around at the ends.
 pub fn App.move_choice(edit self, machines: Int = 0, rows: Int = 0) {
@@ -99,6 +102,7 @@ pub fn App.move_choice(edit self, machines: Int = 0, rows: Int = 0) {
 }
 
 // Closes the menu. Her game carries on, finished or not, if its level is the one that's selected.
+// Any refusal or hint has waited unseen behind the menu, and goes now.
 pub fn App.play(edit self) {
   // A game that carries on keeps its memory, and a new one has none.
   claim if old @choice is some(level) {
@@ -106,24 +110,17 @@ pub fn App.play(edit self) {
   }
 
   level = @choice.take() else return
-  @clear_message()
+  @message = :advice
   if level != @game.level { @game = Game.new(level) }
 }
 
 pub fn App.answer(edit self, side: Side) {
-  // The screen is given the whole chain, exactly when the answer is refused.
   claim if (old @game).move() returns :ask(question, _) {
-    answer = question.answer(side)
-    if (old @game).story.implies(answer.lighter, answer.heavier) {
-      is_chain(@game.story.answers, @refusal, answer.lighter, answer.heavier)
-        and identical(self, App { ..old self, refusal: @refusal, hint: none })
-    } else {
-      @refusal.is_empty() and @game.story.answers == (old @game).story.answers + [answer]
-    }
+    accepts_or_refuses(old self, self, question.answer(side))
   }
 
-  @clear_message()
-  @game.answer(side) catch contradiction { @refusal = contradiction.chain }
+  @message = :advice
+  @game.answer(side) catch contradiction { @message = :refusal(contradiction.chain) }
   if @game.move() is :announce(_) and not @game.is_helped {
     edit best = @best.get_or_insert(@game.level, 0)
     best = max(best, @game.score())
@@ -131,15 +128,14 @@ pub fn App.answer(edit self, side: Side) {
 }
 
 pub fn App.take_hint(edit self) {
-  @clear_message()
-  @hint = @game.take_hint()
+  if @game.take_hint() is some(hint) { @message = :hint(hint) }
 }
 
 pub fn App.rewind(edit self) {
   claim @game.story.answers == (old @game).story.answers[..max((old @game).score() - 1, 0)]
   claim identical(@game.chosen, (old @game).chosen)
 
-  @clear_message()
+  @message = :advice
   @game.rewind()
 }
 
@@ -153,7 +149,7 @@ pub fn App.restart(edit self) {
     identical(@game.chosen, (old @game).chosen)
   }
 
-  @clear_message()
+  @message = :advice
   if @game.is_helped { @game = Game.new(@game.level) } else { @game.rewind_to(0) }
 }
 
@@ -167,7 +163,7 @@ pub fn App.rewind_to_slip(edit self) {
   }
 
   at = @game.last_slip() else return
-  @clear_message()
+  @message = :advice
   @game.rewind_to(at)
 }
 
@@ -176,13 +172,7 @@ pub fn App.rewind_to_slip(edit self) {
 pub fn App.replay(edit self) {
   claim if (old @game).move() returns :ask(question, _) {
     if (old @game).chosen.get(question) is some(side) {
-      answer = question.answer(side)
-      if (old @game).story.implies(answer.lighter, answer.heavier) {
-        is_chain(@game.story.answers, @refusal, answer.lighter, answer.heavier)
-          and identical(self, App { ..old self, refusal: @refusal, hint: none })
-      } else {
-        @refusal.is_empty() and @game.story.answers == (old @game).story.answers + [answer]
-      }
+      accepts_or_refuses(old self, self, question.answer(side))
     } else {
       identical(self, old self)
     }

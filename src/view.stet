@@ -73,7 +73,7 @@ fn show_game(edit app: App) {
 
   move = app.game.move()
   header(app.game, app.best.get(app.game.level))
-  stage.show(app.game, move, app.refusal, app.hint)
+  stage.show(app.game, move, app.message)
   ui.row(height: :fill, () => {
     match move {
       :ask(_, progress) => plan.show(app.game.level.machine, move, progress)
@@ -83,7 +83,7 @@ fn show_game(edit app: App) {
     implied.show(app.game, move)
   })
 
-  tape.show(app.game, app.refusal)
+  tape.show(app.game, app.message)
   answer_keys(edit app, move)
   rewind_keys(edit app)
   if move is :ask(_, _) and ui.is_pressed(:char('?'), help: "hint") { app.take_hint() }

@@ -278,7 +278,7 @@ test "the weights and the implications on the screen agree with every answer" (
   app.play()
   for side in sides {
     app.answer(side)
-    if not app.refusal.is_empty() {
+    if app.message is :refusal(_) {
       app.answer(if side is :left { :right } else { :left })
     }
   }

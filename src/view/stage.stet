@@ -2,6 +2,7 @@
 // answer.
 import extra/term_ui as ui
 import extra/tui { Frame, Run }
+import ../app { Message }
 import ../game { Game, Hint }
 import ../move { Move, Question }
 import ../story { Answer, BoxId, Chain, Story }
@@ -9,18 +10,20 @@ import ./look { alarm, faint, name, plain, prize, run, slip, slip_mark, strong }
 
 const box_pitch = 8
 
-pub fn show(game: Game, move: Move, refusal: Chain, hint: Hint?) {
+pub fn show(game: Game, move: Move, message: Message) {
   centered(speech(game, move))
   ui.canvas(height: :fixed(3), (edit frame) => {
     for box in game.story.row() {
-      draw_box(edit frame, box_column(frame, game.story, box), box, move, refusal)
+      draw_box(edit frame, box_column(frame, game.story, box), box, move, message)
     }
   })
 
   ui.column(height: :fixed(3), () => match move {
-    :ask(_, _) if not refusal.is_empty() => show_refusal(game.story, refusal)
-    :ask(question, _) if hint is some(reaches) => show_hint(question, reaches)
-    :ask(question, _) => show_advice(game, question)
+    :ask(question, _) => match message {
+      :advice => show_advice(game, question)
+      :refusal(chain) => show_refusal(game.story, chain)
+      :hint(hint) => show_hint(question, hint)
+    }
     :announce(_) => {
       show_weights(game.story, move)
       show_result(game)
@@ -53,7 +56,7 @@ fn speech(game: Game, move: Move) -> List<Run> {
   }
 }
 
-fn draw_box(edit frame: Frame, column: Int, box: BoxId, move: Move, refusal: Chain) {
+fn draw_box(edit frame: Frame, column: Int, box: BoxId, move: Move, message: Message) {
   if look.spotlight(move, box) is some(style) {
     for row, line in ["┏━━━━━┓", "┃  {name(box)}  ┃", "┗━━━━━┛"] {
       frame.put(column, row, line, style)
@@ -64,7 +67,7 @@ fn draw_box(edit frame: Frame, column: Int, box: BoxId, move: Move, refusal: Cha
       frame.put(column + 2, 2, if box == question.left { " ← " } else { " → " }, style)
     }
   } else {
-    style = if refusal.has(box) { alarm } else { faint }
+    style = if message is :refusal(chain) and chain.has(box) { alarm } else { faint }
     for row, line in ["┌─────┐", "│  {name(box)}  │", "└─────┘"] {
       frame.put(column, row, line, style)
     }

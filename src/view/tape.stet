@@ -1,14 +1,15 @@
 // A line of the answers so far, followed by any that were rewound. Known slips are marked.
 import extra/term_ui as ui
 import extra/tui { Run, Style }
+import ../app { Message }
 import ../game { Game }
-import ../story { Chain }
+import ../story { Answer, Chain }
 import ./look { alarm, faint, name, plain, run, slip, slip_mark, strong }
 
 const entry_width = 9
 const rewound = Style { dim: true, strike: true }
 
-pub fn show(game: Game, refusal: Chain) {
+pub fn show(game: Game, message: Message) {
   answers = game.story.answers + game.undone.reversed()
   ui.with_size(height: :fixed(1), (columns, _) => {
     // The tape scrolls so as to show the last answer, and two rewound ones after it.
@@ -19,8 +20,7 @@ pub fn show(game: Game, refusal: Chain) {
       answer = answers[at]
       style = if at >= game.score() {
         rewound
-      } else if refusal.find(answer.heavier) is some(link)
-          and refusal.get(link + 1) == answer.lighter {
+      } else if message is :refusal(chain) and is_link(chain, answer) {
         alarm
       } else if at == game.score() - 1 {
         strong
@@ -36,4 +36,8 @@ pub fn show(game: Game, refusal: Chain) {
 
     ui.styled_text(runs, wraps: false)
   })
+}
+
+fn is_link(chain: Chain, answer: Answer) -> Bool {
+  chain.find(answer.heavier) is some(at) and chain.get(at + 1) == answer.lighter
 }
