@@ -13,7 +13,7 @@ pub type App {
   pub readonly game: Game,
   pub readonly message: Message = :advice,
   // The level that's selected in the menu, or none if the menu is closed.
-  pub readonly choice: Level?,
+  pub readonly selection: Level?,
   // Whether she's being asked whether to quit. The game or the menu waits behind the question.
   pub readonly is_confirming_quit: Bool = false,
   // The best score of the games that were finished without help, for each level.
@@ -37,7 +37,7 @@ pub type App {
       @game.story.answers.is_empty()
         and @game.undone.is_empty()
         and @game.costs.is_empty()
-        and @game.chosen.is_empty()
+        and @game.memory.is_empty()
     }
   }
   // A game forgets a pair only if she chooses another level, or gives up a helped game.
@@ -49,7 +49,7 @@ pub type App {
   // Opening the menu, moving in it and closing it leave the best scores alone, and the game too,
   // unless she chooses another level.
   claim every method {
-    if @choice != old @choice {
+    if @selection != old @selection {
       identical(@best, old @best) and (identical(@game, old @game) or chose_another(old self, self))
     }
   }
@@ -62,13 +62,13 @@ pub type App {
 
 // The menu has closed on a level that wasn't her game's, and that level has taken its place.
 spec fn chose_another(before: App, after: App) -> Bool {
-  before.choice == after.game.level
-    and after.choice is none
+  before.selection == after.game.level
+    and after.selection is none
     and after.game.level != before.game.level
 }
 
 spec fn keeps_pairs(before: Game, after: Game) -> Bool {
-  after.level == before.level and every pair, _ in before.chosen { after.chosen.has(pair) }
+  after.level == before.level and every pair, _ in before.memory { after.memory.has(pair) }
 }
 
 pub spec fn keeps_best(before: App, after: App) -> Bool {
@@ -89,14 +89,14 @@ spec fn accepts_or_refuses(before: App, after: App, answer: Answer) -> Bool {
 
 pub fn App.new() -> App {
   first = Level { machine: :skeptic, row: :short }
-  App { game: Game.new(first), choice: first }
+  App { game: Game.new(first), selection: first }
 }
 
-pub fn App.open_menu(edit self) { @choice = @game.level }
+pub fn App.open_menu(edit self) { @selection = @game.level }
 
 // Moves the menu's selection, which wraps around at the ends.
-pub fn App.move_choice(edit self, machines: Int = 0, rows: Int = 0) {
-  edit level = @choice else return
+pub fn App.move_selection(edit self, machines: Int = 0, rows: Int = 0) {
+  edit level = @selection else return
   level.machine = Machine.all[(Int(level.machine) + machines).floor_mod(Machine.all.size)]
   level.row = Row.all[(Int(level.row) + rows).floor_mod(Row.all.size)]
 }
@@ -105,11 +105,11 @@ pub fn App.move_choice(edit self, machines: Int = 0, rows: Int = 0) {
 // Any refusal or hint has waited unseen behind the menu, and goes now.
 pub fn App.play(edit self) {
   // A game that carries on keeps its memory, and a new one has none.
-  claim if old @choice is some(level) {
-    if level == (old @game).level { identical(@game, old @game) } else { @game.chosen.is_empty() }
+  claim if old @selection is some(level) {
+    if level == (old @game).level { identical(@game, old @game) } else { @game.memory.is_empty() }
   }
 
-  level = @choice.take() else return
+  level = @selection.take() else return
   @message = :advice
   if level != @game.level { @game = Game.new(level) }
 }
@@ -133,7 +133,7 @@ pub fn App.take_hint(edit self) {
 
 pub fn App.rewind(edit self) {
   claim @game.story.answers == (old @game).story.answers[..max((old @game).score() - 1, 0)]
-  claim identical(@game.chosen, (old @game).chosen)
+  claim identical(@game.memory, (old @game).memory)
 
   @message = :advice
   @game.rewind()
@@ -144,9 +144,9 @@ pub fn App.rewind(edit self) {
 pub fn App.restart(edit self) {
   claim @game.story.answers.is_empty()
   claim if (old @game).is_helped {
-    @game.chosen.is_empty()
+    @game.memory.is_empty()
   } else {
-    identical(@game.chosen, (old @game).chosen)
+    identical(@game.memory, (old @game).memory)
   }
 
   @message = :advice
@@ -157,7 +157,7 @@ pub fn App.restart(edit self) {
 pub fn App.rewind_to_slip(edit self) {
   claim if (old @game).last_slip() is some(at) {
     @game.story.answers == (old @game).story.answers[..at]
-      and identical(@game.chosen, (old @game).chosen)
+      and identical(@game.memory, (old @game).memory)
   } else {
     identical(self, old self)
   }
@@ -171,7 +171,7 @@ pub fn App.rewind_to_slip(edit self) {
 // game with a best score, or be refused if her story has changed since.
 pub fn App.replay(edit self) {
   claim if (old @game).move() returns :ask(question, _) {
-    if (old @game).chosen.get(question) is some(side) {
+    if (old @game).memory.get(question) is some(side) {
       accepts_or_refuses(old self, self, question.answer(side))
     } else {
       identical(self, old self)
@@ -186,7 +186,7 @@ pub fn App.replay(edit self) {
     @best.get(@game.level) is some(points) and points >= @game.score()
   }
 
-  if @game.last_choice() is some(side) { @answer(side) }
+  if @game.remembered_side() is some(side) { @answer(side) }
 }
 
 pub fn App.has_something_to_lose(self) -> Bool {

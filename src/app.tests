@@ -15,7 +15,8 @@ test "a refusal's chain is drawn in full, however long it is" {
   expect game.move() is :ask(question, _) and question.left == 0 and question.right == champion
 
   chain = game.story.row()[..champion + 1].reversed()
-  var app = App { game, message: :refusal(chain), choice: none }, session = ui.Session.new((80, 23))
+  var app = App { game, message: :refusal(chain), selection: none }
+  var session = ui.Session.new((80, 23))
   screen = draw(edit session, edit app)
   expect read_refusal(screen, game.story.answers, Answer { heavier: 0, lighter: champion }) == chain
 }

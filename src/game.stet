@@ -7,14 +7,14 @@ import ./story { Answer, Contradiction, Story, Weights, certain_is_true, fits, i
 // `earlier` has the story as it was before each answer. `undone` has the answers that were rewound,
 // with the next one to replay at its end. The tape is the story's answers and then those, and
 // `costs` has the cost of each of its first answers, as far as a game with them has ended.
-// `chosen` has her latest accepted answer to each question, whether or not it's still on the tape.
+// `memory` has her latest accepted answer to each question, whether or not it's still on the tape.
 pub type Game {
   pub readonly level: Level,
   pub readonly story: Story,
   earlier: List<Story> = [],
   pub readonly undone: List<Answer> = [],
   pub readonly costs: List<Int> = [],
-  pub readonly chosen: Map<Question, Side> = Map(),
+  pub readonly memory: Map<Question, Side> = Map(),
   pub readonly is_helped: Bool = false,
 }
   claim @story.size == @level.row.size and every story in @earlier { story.size == @story.size }
@@ -26,18 +26,18 @@ pub type Game {
   // A game that was helped stays so.
   claim every method { @is_helped or not old @is_helped }
   // Each answer on the tape is the one that's remembered for its pair.
-  claim every answer in @story.answers + @undone { remembers(@chosen, answer) }
+  claim every answer in @story.answers + @undone { remembers(@memory, answer) }
   // Only an accepted answer changes the memory.
   claim every method {
-    @score() > (old self).score() or identical(@chosen, old @chosen)
+    @score() > (old self).score() or identical(@memory, old @memory)
   }
 
-spec fn remembers(chosen: Map<Question, Side>, answer: Answer) -> Bool {
+spec fn remembers(memory: Map<Question, Side>, answer: Answer) -> Bool {
   (heavier, lighter) = (answer.heavier, answer.lighter)
   if heavier < lighter {
-    chosen.get(Question { left: heavier, right: lighter }) == :left
+    memory.get(Question { left: heavier, right: lighter }) == :left
   } else {
-    lighter < heavier and chosen.get(Question { left: lighter, right: heavier }) == :right
+    lighter < heavier and memory.get(Question { left: lighter, right: heavier }) == :right
   }
 }
 
@@ -47,23 +47,23 @@ pub data Hint { left: Int?, right: Int? }
 pub fn Game.new(level: Level) -> Game {
   claim result.score() == 0
   claim result.level == level and result.story.answers.is_empty() and result.undone.is_empty()
-  claim result.costs.is_empty() and result.chosen.is_empty() and not result.is_helped
+  claim result.costs.is_empty() and result.memory.is_empty() and not result.is_helped
 
   Game { level, story: Story.new(level.row.size) }
 }
 
 pub fn Game.score(self) -> Int { @story.answers.size }
 
-pub fn Game.remembers_any_answer(self) -> Bool { not @chosen.is_empty() }
+pub fn Game.remembers_any_answer(self) -> Bool { not @memory.is_empty() }
 
 pub fn Game.move(self) -> Move { @level.machine.next_move(@story) }
 
 // The side that she last chose about the pair that the machine is asking about, if she ever has. An
 // answer on the tape is always the latest about its pair, so this is any rewound one that's
 // waiting.
-pub fn Game.last_choice(self) -> Side? {
+pub fn Game.remembered_side(self) -> Side? {
   claim match @move() {
-    :ask(question, _) => result == @chosen.get(question)
+    :ask(question, _) => result == @memory.get(question)
     :announce(_) => result is none
   }
 
@@ -74,7 +74,7 @@ pub fn Game.last_choice(self) -> Side? {
   }
 
   :ask(question, _) = @move() else return none
-  @chosen.get(question)
+  @memory.get(question)
 }
 
 // Says that the box on this side is the heavier. It fails with a Contradiction if it can't be, and
@@ -99,7 +99,7 @@ pub fn Game.answer(edit self, side: Side) {
   // An accepted answer is remembered for its pair, and every other pair keeps what it had.
   claim if succeeds and (old self).move() is :ask(question, _) {
     every pair: Question {
-      @chosen.get(pair) == if pair == question { side } else { (old @chosen).get(pair) }
+      @memory.get(pair) == if pair == question { side } else { (old @memory).get(pair) }
     }
   }
 
@@ -110,7 +110,7 @@ pub fn Game.answer(edit self, side: Side) {
   // other makes no cost known, and drops just those of the answers that it takes off the tape.
   claim if @score() > (old self).score() {
     match @move() {
-      :announce(_) => @costs.size == @score() and @costs.sum() == @level.cruelest() - @score()
+      :announce(_) => @costs.size == @score() and @costs.sum() == @level.top_score() - @score()
       :ask(_, _) => @costs
         == if (old @undone).last() == @story.answers.last() {
           old @costs
@@ -125,7 +125,7 @@ pub fn Game.answer(edit self, side: Side) {
   var next = @story
   next.tell(answer)
   @earlier.push(replace(edit @story, next))
-  @chosen[question] = side
+  @memory[question] = side
 
   // The rewound answers and their costs only make sense for as long as she repeats them.
   if @undone.pop() != answer {
@@ -140,14 +140,14 @@ pub fn Game.answer(edit self, side: Side) {
 // final one. It works back from the end, so that no game is searched twice.
 fn hindsight(level: Level, answers: [Answer], earlier: [Story], known: [Int]) -> List<Int> {
   claim result.size == answers.size
-  claim answers.is_empty() or result.sum() == level.cruelest() - answers.size
+  claim answers.is_empty() or result.sum() == level.top_score() - answers.size
 
   var costs = List<Int>(), after = answers.size
   for at in reverse 0..answers.size {
     invariant costs.sum() == after - answers.size
 
     before = if at == 0 {
-      level.cruelest()
+      level.top_score()
     } else if known.get(at) is some(cost) {
       after + cost
     } else {

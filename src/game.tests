@@ -5,7 +5,7 @@ fn skeptic_after(sides: [Side]) -> Game {
 }
 
 fn Game.replay(edit self) {
-  if @last_choice() is some(side) { @answer(side) }
+  if @remembered_side() is some(side) { @answer(side) }
 }
 
 test "a refused answer scores nothing, and the other answer then scores" {
@@ -66,5 +66,5 @@ test "against the harder machines, always choosing one side isn't the best play"
     }
   }
 
-  expect game.score() < level.cruelest()
+  expect game.score() < level.top_score()
 }

@@ -90,10 +90,10 @@ fn apply_in_game(edit app: App, key: Key) {
 
 fn apply_in_menu(edit app: App, key: Key) {
   match key {
-    :left => app.move_choice(rows: -1)
-    :right => app.move_choice(rows: 1)
-    :up => app.move_choice(machines: -1)
-    :down => app.move_choice(machines: 1)
+    :left => app.move_selection(rows: -1)
+    :right => app.move_selection(rows: 1)
+    :up => app.move_selection(machines: -1)
+    :down => app.move_selection(machines: 1)
     :enter => app.play()
     :box(_) | :backspace | :escape | :r | :s | :m | :q | :y | :n | :hint => {}
   }
@@ -107,11 +107,11 @@ fn apply(edit app: App, key: Key) -> Bool {
   }
 
   if key is :q {
-    if app.best.is_empty() and app.game.chosen.is_empty() { return true }
+    if app.best.is_empty() and app.game.memory.is_empty() { return true }
     app.ask_about_quitting()
   }
 
-  if app.choice is none { apply_in_game(edit app, key) } else { apply_in_menu(edit app, key) }
+  if app.selection is none { apply_in_game(edit app, key) } else { apply_in_menu(edit app, key) }
   false
 }
 
@@ -136,7 +136,7 @@ fn broken_keys(before: App) -> List<(Key, Text)> {
 test "each key does its job and nothing else, at each point of a game, with a hint and in its menu" {
   set_time_limit(120s)
   var app = App.new()
-  app.move_choice(machines: each(0..Machine.all.size), rows: 2)
+  app.move_selection(machines: each(0..Machine.all.size), rows: 2)
   app.play()
 
   // Finish a game and replay it, so that there's a best score and a tape for a key to lose.
@@ -172,7 +172,7 @@ test "so does each key at a remembered pair, whether that answer would be accept
     app.answer(:left)
   }
 
-  expect app.game.undone.is_empty() and app.game.last_choice() == :left
+  expect app.game.undone.is_empty() and app.game.remembered_side() == :left
   expect broken_keys(app) == []
   app.take_hint()
   expect broken_keys(app) == []
@@ -184,7 +184,7 @@ test "so does each key with nothing to lose, an answer, a best score or both, an
   if each(false, true) {
     for _ in 0..4 { app.answer(:left) }
     app.open_menu()
-    app.move_choice(machines: 1)
+    app.move_selection(machines: 1)
     app.play()
   }
 
@@ -196,7 +196,7 @@ test "so does each key with nothing to lose, an answer, a best score or both, an
   if each(false, true) { app.take_hint() }
   if each(false, true) {
     app.open_menu()
-    app.move_choice(rows: each(0, 1))
+    app.move_selection(rows: each(0, 1))
   }
 
   expect broken_keys(app) == []

@@ -14,10 +14,10 @@ claim every row: Row { row.size % 2 == 1 }
 pub data Level { machine: Machine, row: Row }
 
 // The most questions that any story makes the machine ask.
-pub fn Level.cruelest(self) -> Int { cruelest_scores(@machine)[Int(@row)] }
+pub fn Level.top_score(self) -> Int { top_scores(@machine)[Int(@row)] }
 
 // machine.tests checks these by playing every possible game.
-table cruelest_scores(machine: Machine) -> [Int; 3] {
+table top_scores(machine: Machine) -> [Int; 3] {
   :skeptic    => [10, 21, 36]
   :librarian  => [8, 14, 21]
   :prosecutor => [6, 11, 16]

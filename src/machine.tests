@@ -42,7 +42,7 @@ fn score_range(machine: Machine, story: Story) -> (Int, Int) {
 fn score_ranges(machine: Machine) -> List<(Int, Int)> {
   Row.all.map(row => {
     (lowest, highest) = score_range(machine, Story.new(row.size))
-    expect highest == Level { machine, row }.cruelest()
+    expect highest == Level { machine, row }.top_score()
     (lowest, highest)
   })
 }

@@ -46,7 +46,7 @@ fn play_out(level: Level, story: Story, judged_from: Int) -> Games {
 
 fn expect_true_reaches(level: Level, judged_from: Int) {
   games = play_out(level, Story.new(level.row.size), judged_from)
-  expect games.scores.keys().max() == level.cruelest()
+  expect games.scores.keys().max() == level.top_score()
 
   // The result's row has room for seven.
   expect games.slips <= 7

@@ -116,7 +116,7 @@ fn expect_true_goal(player: Player) {
 
 fn expect_true_score(player: Player) {
   best = if player.best is some(points) { ", best {points}" } else { "" }
-  score = " Score {player.answers.size} of a possible {player.level.cruelest()}{best}"
+  score = " Score {player.answers.size} of a possible {player.level.top_score()}{best}"
   expect player.screen.header().text().ends_with(score)
   expect player.screen.header().text().contains(" Helped ·{score}") == player.is_helped
 }
@@ -330,7 +330,7 @@ fn expect_true_ending(player: Player) {
   expect goal == "is {wanted_box(level)}.”" and highlighted_boxes(player) == [box_named(name)]
   expect model.possible_places(answers, level.row.size)[box_named(name)] == [wanted_place(level)]
 
-  shortfall = level.cruelest() - answers.size
+  shortfall = level.top_score() - answers.size
   help = if player.is_helped { ", with help" } else { "" }
   verdict = if shortfall == 0 and player.is_helped {
     "That's the most, but help earns no star."

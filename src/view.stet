@@ -32,7 +32,12 @@ pub fn show(edit app: App) {
       if app.is_confirming_quit {
         confirm_quit(edit app)
       } else {
-        if app.choice is some(choice) { menu.show(edit app, choice) } else { show_game(edit app) }
+        if app.selection is some(selection) {
+          menu.show(edit app, selection)
+        } else {
+          show_game(edit app)
+        }
+
         quit_key(edit app)
       }
 
@@ -43,7 +48,7 @@ pub fn show(edit app: App) {
 
 fn quit_key(edit app: App) {
   // Q alone never loses a best score or a remembered answer.
-  claim if not (old app).best.is_empty() or not (old app).game.chosen.is_empty() {
+  claim if not (old app).best.is_empty() or not (old app).game.memory.is_empty() {
     ui.quit never called
   }
 
@@ -103,7 +108,7 @@ fn header(game: Game, best: Int?) {
         run(if game.is_helped { "Helped · " } else { "" }, strong),
         run("Score "),
         run("{game.score()}", prize),
-        run(" of a possible {game.level.cruelest()}", faint),
+        run(" of a possible {game.level.top_score()}", faint),
         run(if best is some(points) { ", best {points}" } else { "" }, faint),
       ],
       wraps: false,
@@ -137,7 +142,7 @@ fn rewind_keys(edit app: App) {
     if is_letter_pressed('r', help: restart) { app.restart() }
   }
 
-  if app.game.last_choice() is not none and is_arrow_pressed(:down, '↓', help: "replay") {
+  if app.game.remembered_side() is not none and is_arrow_pressed(:down, '↓', help: "replay") {
     app.replay()
   }
 

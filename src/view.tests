@@ -155,7 +155,7 @@ test "the menu gives each level's top score" {
   level = Level { machine: each(Machine.all), row: each(Row.all) }
   menu = screen_after("m" + down.repeat(Int(level.machine)) + right.repeat(Int(level.row)))
   line = menu.lines().first_where(line => line.contains("[")) else panic("nothing is selected")
-  expect line.contains(level.machine.title) and line.contains("[-/{level.cruelest()}]")
+  expect line.contains(level.machine.title) and line.contains("[-/{level.top_score()}]")
 }
 
 test "the menu labels its columns, says what each machine wants, and quotes the one that's chosen" {
@@ -197,12 +197,12 @@ test "Esc opens the menu on the level that's being played, where a game's keys d
 
 test "nothing is cut off at 80 by 23 or 24, in any level" {
   var app = App.new(), session = ui.Session.new((80, each(23, 24)))
-  app.move_choice(machines: each(0..Machine.all.size), rows: each(0..Row.all.size))
+  app.move_selection(machines: each(0..Machine.all.size), rows: each(0..Row.all.size))
   expect not draw(edit session, edit app).text().contains("…")
 
   // Of any two turns, at least one is accepted.
   app.play()
-  for turn in 0..2 * app.game.level.cruelest() {
+  for turn in 0..2 * app.game.level.top_score() {
     session.send_keys(if turn % 2 == 0 { left } else { right })
 
     // The tape marks its own scrolling with an ellipsis.
@@ -264,7 +264,7 @@ test "any keys can be pressed on a screen of any size" (columns: u8, rows: u8, c
     events = session.active_events()
     session.send_event(events[choice % events.size])
     _ = draw(edit session, edit app)
-    expect app.game.score() <= app.game.level.cruelest()
+    expect app.game.score() <= app.game.level.top_score()
   }
 }
 
@@ -274,7 +274,7 @@ test "the weights and the implications on the screen agree with every answer" (
   sides: [Side; 36],
 ) {
   var app = App.new(), session = ui.Session.new((80, 23))
-  app.move_choice(machines: Int(level.machine), rows: Int(level.row))
+  app.move_selection(machines: Int(level.machine), rows: Int(level.row))
   app.play()
   for side in sides {
     app.answer(side)

@@ -11,7 +11,7 @@ const introduction = "The boxes are sealed, and have no weights yet. A machine a
 
 const cell_width = 12
 
-pub fn show(edit app: App, choice: Level) {
+pub fn show(edit app: App, selection: Level) {
   // No key in the menu changes the best scores, or the game unless another level takes its place.
   claim identical(app.best, (old app).best)
   claim identical(app.game, (old app).game) or app.game.level != (old app).game.level
@@ -20,54 +20,54 @@ pub fn show(edit app: App, choice: Level) {
     ui.label("T H E   U N H E L P F U L   O R A C L E", style: prize, align: :center)
     ui.text(introduction, align: :center)
     ui.column(() => {
-      show_levels(app, choice)
-      ui.label(warning(app.game, choice), style: alarm, align: :center)
-      ui.label("“{choice.machine.motto()}”", style: Style { italic: true }, align: :center)
+      show_levels(app, selection)
+      ui.label(warning(app.game, selection), style: alarm, align: :center)
+      ui.label("“{selection.machine.motto()}”", style: Style { italic: true }, align: :center)
     })
   })
 
-  resumes = app.game.remembers_any_answer() and choice == app.game.level
-  if ui.is_pressed(:up, help: "previous") { app.move_choice(machines: -1) }
-  if ui.is_pressed(:down, help: "next") { app.move_choice(machines: 1) }
-  if ui.is_pressed(:left, help: "fewer boxes") { app.move_choice(rows: -1) }
-  if ui.is_pressed(:right, help: "more boxes") { app.move_choice(rows: 1) }
+  resumes = app.game.remembers_any_answer() and selection == app.game.level
+  if ui.is_pressed(:up, help: "previous") { app.move_selection(machines: -1) }
+  if ui.is_pressed(:down, help: "next") { app.move_selection(machines: 1) }
+  if ui.is_pressed(:left, help: "fewer boxes") { app.move_selection(rows: -1) }
+  if ui.is_pressed(:right, help: "more boxes") { app.move_selection(rows: 1) }
   if ui.is_pressed(:enter, help: if resumes { "resume" } else { "play" }) { app.play() }
 }
 
-fn show_levels(app: App, choice: Level) {
+fn show_levels(app: App, selection: Level) {
   ui.panel("Choose a machine", padding: (1, 0), () => {
     ui.label("")
     sizes = Row.all.map(row => "{row.size} boxes ".pad_start(cell_width)).join("")
     ui.label("".pad_end(16) + "wants".pad_end(15) + sizes, style: faint)
     for machine in Machine.all {
-      ui.styled_text(machine_line(app, machine, choice), wraps: false)
+      ui.styled_text(machine_line(app, machine, selection), wraps: false)
     }
   })
 }
 
 // This is empty if Enter would lose no answer.
-fn warning(game: Game, choice: Level) -> Text {
-  if choice == game.level or not game.remembers_any_answer() { return "" }
+fn warning(game: Game, selection: Level) -> Text {
+  if selection == game.level or not game.remembers_any_answer() { return "" }
   opponent = game.level.machine.title.trim_prefix("The ")
   "Enter drops your game against the {opponent} with {game.level.row.size} boxes."
 }
 
 // Each level has the best score so far, out of the most that's possible.
-fn machine_line(app: App, machine: Machine, choice: Level) -> List<Run> {
+fn machine_line(app: App, machine: Machine, selection: Level) -> List<Run> {
   var runs: List<Run> = [
-    run(machine.title.pad_end(16), if machine == choice.machine { strong } else { plain }),
+    run(machine.title.pad_end(16), if machine == selection.machine { strong } else { plain }),
     run(machine.goal.title.pad_end(15), faint),
   ]
 
   for row in Row.all {
     level = Level { machine, row }
     best = app.best.get(level)
-    is_perfect = best == level.cruelest()
+    is_perfect = best == level.top_score()
     score = if best is some(points) { "{points}" } else { "-" }
-    cell = "{if is_perfect { "★ " } else { "" }}{score}/{level.cruelest()}"
-    style = Style { ..(if is_perfect { prize } else { plain }), reverse: level == choice }
+    cell = "{if is_perfect { "★ " } else { "" }}{score}/{level.top_score()}"
+    style = Style { ..(if is_perfect { prize } else { plain }), reverse: level == selection }
     runs.push(
-      run((if level == choice { "[{cell}]" } else { "{cell} " }).pad_start(cell_width), style)
+      run((if level == selection { "[{cell}]" } else { "{cell} " }).pad_start(cell_width), style)
     )
   }
 

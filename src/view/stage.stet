@@ -111,8 +111,8 @@ fn show_advice(game: Game, question: Question) {
   ui.label("")
   if game.story.relates(question.left, question.right) {
     centered([run("Your answers already settle this one. Don't contradict yourself!", prize)])
-    if game.last_choice() is some(side) { centered([run("{recall(question.answer(side))}.")]) }
-  } else if game.last_choice() is some(side) {
+    if game.remembered_side() is some(side) { centered([run("{recall(question.answer(side))}.")]) }
+  } else if game.remembered_side() is some(side) {
     centered([run(reminder(question.answer(side), game.costs.get(game.score())))])
   } else if game.story.answers.last() is some(last) {
     centered([
@@ -148,7 +148,7 @@ fn show_weights(story: Story, move: Move) {
 }
 
 fn show_result(game: Game) {
-  shortfall = game.level.cruelest() - game.score()
+  shortfall = game.level.top_score() - game.score()
   centered([
     run(
       "It needed {game.score()} questions{if game.is_helped { ", with help" } else { "" }}. ",
