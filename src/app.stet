@@ -35,7 +35,7 @@ pub type App {
   claim every method {
     if (old @game).is_helped and not @game.is_helped {
       @game.story.answers.is_empty()
-        and @game.undone.is_empty()
+        and @game.tape.is_empty()
         and @game.costs.is_empty()
         and @game.memory.is_empty()
     }

@@ -4,29 +4,31 @@ import ./move { Move, Question, Side }
 import ./reach
 import ./story { Answer, Contradiction, Story, Weights, certain_is_true, fits, is_chain }
 
-// `earlier` has the story as it was before each answer. `undone` has the answers that were rewound,
-// with the next one to replay at its end. The tape is the story's answers and then those, and
-// `costs` has the cost of each of its first answers, as far as a game with them has ended.
-// `memory` has her latest accepted answer to each question, whether or not it's still on the tape.
 pub type Game {
   pub readonly level: Level,
   pub readonly story: Story,
+  // The story as it was before each of its answers.
   earlier: List<Story> = [],
-  pub readonly undone: List<Answer> = [],
+  // The story's answers, and then those that were rewound and wait to be replayed.
+  pub readonly tape: List<Answer> = [],
+  // The cost of each of the tape's first answers, as far as a game with them has ended.
   pub readonly costs: List<Int> = [],
+  // Her latest accepted answer to each question, whether or not it's still on the tape.
   pub readonly memory: Map<Question, Side> = Map(),
   pub readonly is_helped: Bool = false,
 }
   claim @story.size == @level.row.size and every story in @earlier { story.size == @story.size }
   claim @earlier.size == @story.answers.size
   claim every count, story in @earlier { story.answers == @story.answers[..count] }
+  // The tape begins with the story.
+  claim @story.answers.size <= @tape.size and @story.answers == @tape[..@story.answers.size]
   claim every method { @level == old @level }
   // No cost outlives its answer's place on the tape.
-  claim @costs.size <= @story.answers.size + @undone.size
+  claim @costs.size <= @tape.size
   // A game that was helped stays so.
   claim every method { @is_helped or not old @is_helped }
   // Each answer on the tape is the one that's remembered for its pair.
-  claim every answer in @story.answers + @undone { remembers(@memory, answer) }
+  claim every answer in @tape { remembers(@memory, answer) }
   // Only an accepted answer changes the memory.
   claim every method {
     @score() > (old self).score() or identical(@memory, old @memory)
@@ -46,7 +48,7 @@ pub data Hint { left: Int?, right: Int? }
 
 pub fn Game.new(level: Level) -> Game {
   claim result.score() == 0
-  claim result.level == level and result.story.answers.is_empty() and result.undone.is_empty()
+  claim result.level == level and result.story.answers.is_empty() and result.tape.is_empty()
   claim result.costs.is_empty() and result.memory.is_empty() and not result.is_helped
 
   Game { level, story: Story.new(level.row.size) }
@@ -70,7 +72,7 @@ pub fn Game.remembered_side(self) -> Side? {
   // It never goes against an answer on the tape, rewound or not.
   claim if result is some(side) and @move() is :ask(question, _) {
     again = question.answer(side)
-    not (@story.answers + @undone).has(Answer { heavier: again.lighter, lighter: again.heavier })
+    not @tape.has(Answer { heavier: again.lighter, lighter: again.heavier })
   }
 
   :ask(question, _) = @move() else return none
@@ -112,7 +114,7 @@ pub fn Game.answer(edit self, side: Side) {
     match @move() {
       :announce(_) => @costs.size == @score() and @costs.sum() == @level.top_score() - @score()
       :ask(_, _) => @costs
-        == if (old @undone).last() == @story.answers.last() {
+        == if (old @tape).get((old self).score()) == @story.answers.last() {
           old @costs
         } else {
           (old @costs).first_items((old self).score())
@@ -122,15 +124,17 @@ pub fn Game.answer(edit self, side: Side) {
 
   :ask(question, _) = @move() else return
   answer = question.answer(side)
+  old_score = @score()
   var next = @story
   next.tell(answer)
   @earlier.push(replace(edit @story, next))
   @memory[question] = side
 
   // The rewound answers and their costs only make sense for as long as she repeats them.
-  if @undone.pop() != answer {
-    @undone.clear()
-    @costs.truncate(@earlier.size - 1)
+  if @tape.get(old_score) != answer {
+    @tape.truncate(old_score)
+    @costs.truncate(old_score)
+    @tape.push(answer)
   }
 
   if @move() is :announce(_) { @costs = hindsight(@level, @story.answers, @earlier, @costs) }
@@ -187,14 +191,12 @@ pub fn Game.take_hint(edit self) -> Hint? {
   }
 }
 
-// Takes back the last answer, if there is one.
+// Takes back the last answer, if there is one. It stays on the tape.
 pub fn Game.rewind(edit self) {
   claim @story.answers == (old @story).answers[..max((old self).score() - 1, 0)]
   claim @costs == old @costs and @is_helped == old @is_helped
 
-  last = @story.answers.last() else return
-  @story = @earlier.pop() else panic("each answer has a story before it")
-  @undone.push(last)
+  if @earlier.pop() is some(story) { @story = story }
 }
 
 // Takes back all but this many answers.

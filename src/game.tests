@@ -26,9 +26,9 @@ test "rewound answers can be replayed until a different one is given" {
   game.rewind_to(0)
   game.replay()
   game.answer(:left)
-  expect game.score() == 2 and game.undone == [Answer { heavier: 3, lighter: 0 }]
+  expect game.score() == 2 and game.tape[2..] == [Answer { heavier: 3, lighter: 0 }]
   game.answer(:left)
-  expect game.undone.is_empty()
+  expect game.tape == game.story.answers
 }
 
 type Action = answer(Side) | rewind | rewind_all | replay

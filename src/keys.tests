@@ -154,7 +154,7 @@ test "each key does its job and nothing else, at each point of a game, with a hi
     expect broken_keys(app) == []
     expect broken_keys(hinted) == []
     expect broken_keys(in_menu) == []
-    if app.game.undone.is_empty() { break }
+    if app.game.tape == app.game.story.answers { break }
     app.replay()
   }
 }
@@ -172,7 +172,7 @@ test "so does each key at a remembered pair, whether that answer would be accept
     app.answer(:left)
   }
 
-  expect app.game.undone.is_empty() and app.game.remembered_side() == :left
+  expect app.game.tape == app.game.story.answers and app.game.remembered_side() == :left
   expect broken_keys(app) == []
   app.take_hint()
   expect broken_keys(app) == []

@@ -10,14 +10,13 @@ const entry_width = 9
 const rewound = Style { dim: true, strike: true }
 
 pub fn show(game: Game, message: Message) {
-  answers = game.story.answers + game.undone.reversed()
   ui.with_size(height: :fixed(1), (columns, _) => {
     // The tape scrolls so as to show the last answer, and two rewound ones after it.
     slots = max((columns - 2) / entry_width, 1)
-    first = max(min(game.score() + 2, answers.size) - slots, 0)
+    first = max(min(game.score() + 2, game.tape.size) - slots, 0)
     var runs: List<Run> = [run(if first > 0 { "… " } else { "  " }, faint)]
-    for at in first..min(first + slots, answers.size) {
-      answer = answers[at]
+    for at in first..min(first + slots, game.tape.size) {
+      answer = game.tape[at]
       style = if at >= game.score() {
         rewound
       } else if message is :refusal(chain) and is_link(chain, answer) {
