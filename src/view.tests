@@ -2,8 +2,10 @@
 
 import ./level { Level, Row }
 import ./machine { Machine }
+import ./move { Side }
 import ./testing/codes { backspace, ctrl_h, down, enter, left, right, up }
 import ./testing/layout { draw, screen_after }
+import ./view/look { name }
 
 test "an arrow or a box's letter answers, and other letters don't" {
   expect screen_after("").contains("Which is heavier, A or B?")
