@@ -11,27 +11,36 @@ const introduction = "The boxes are sealed, and have no weights yet. A machine a
 
 const cell_width = 12
 
+// What Enter would do to her game. One that remembers no answer has nothing to resume or to drop.
+type EnterEffect = play | resume | drop
+
+fn enter_effect(game: Game, selection: Level) -> EnterEffect {
+  if not game.remembers_any_answer() { return :play }
+  if selection == game.level { :resume } else { :drop }
+}
+
 pub fn show(edit app: App, selection: Level) {
   // No key in the menu changes the best scores, or the game unless another level takes its place.
   claim identical(app.best, (old app).best)
   claim identical(app.game, (old app).game) or app.game.level != (old app).game.level
 
+  effect = enter_effect(app.game, selection)
+  warning = if effect is :drop { drop_warning(app.game.level) } else { "" }
   ui.column(height: :fill, gap: 1, padding: (3, 1), () => {
     ui.label("T H E   U N H E L P F U L   O R A C L E", style: prize, align: :center)
     ui.text(introduction, align: :center)
     ui.column(() => {
       show_levels(app, selection)
-      ui.label(warning(app.game, selection), style: alarm, align: :center)
+      ui.label(warning, style: alarm, align: :center)
       ui.label("“{selection.machine.motto()}”", style: Style { italic: true }, align: :center)
     })
   })
 
-  resumes = app.game.remembers_any_answer() and selection == app.game.level
   if ui.is_pressed(:up, help: "previous") { app.move_selection(machines: -1) }
   if ui.is_pressed(:down, help: "next") { app.move_selection(machines: 1) }
   if ui.is_pressed(:left, help: "fewer boxes") { app.move_selection(rows: -1) }
   if ui.is_pressed(:right, help: "more boxes") { app.move_selection(rows: 1) }
-  if ui.is_pressed(:enter, help: if resumes { "resume" } else { "play" }) { app.play() }
+  if ui.is_pressed(:enter, help: if effect is :resume { "resume" } else { "play" }) { app.play() }
 }
 
 fn show_levels(app: App, selection: Level) {
@@ -45,11 +54,9 @@ fn show_levels(app: App, selection: Level) {
   })
 }
 
-// This is empty if Enter would lose no answer.
-fn warning(game: Game, selection: Level) -> Text {
-  if selection == game.level or not game.remembers_any_answer() { return "" }
-  opponent = game.level.machine.title.trim_prefix("The ")
-  "Enter drops your game against the {opponent} with {game.level.row.size} boxes."
+fn drop_warning(level: Level) -> Text {
+  opponent = level.machine.title.trim_prefix("The ")
+  "Enter drops your game against the {opponent} with {level.row.size} boxes."
 }
 
 // Each level has the best score so far, out of the most that's possible.
