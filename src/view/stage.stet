@@ -108,12 +108,13 @@ fn outlook(box: BoxId, reach: Int?) -> Text {
 }
 
 fn show_advice(game: Game, question: Question) {
+  remembered = game.remembered_side().map(side => question.answer(side))
   ui.label("")
   if game.story.relates(question.left, question.right) {
     centered([run("Your answers already settle this one. Don't contradict yourself!", prize)])
-    if game.remembered_side() is some(side) { centered([run("{recall(question.answer(side))}.")]) }
-  } else if game.remembered_side() is some(side) {
-    centered([run(reminder(question.answer(side), game.costs.get(game.score())))])
+    if remembered is some(answer) { centered([run("{last_time(answer)}.")]) }
+  } else if remembered is some(answer) {
+    centered([run(last_time_with_cost_and_nudge(answer, game.costs.get(game.score())))])
   } else if game.story.answers.last() is some(last) {
     centered([
       run("You said that {name(last.heavier)} is heavier than {name(last.lighter)}.", faint),
@@ -123,12 +124,12 @@ fn show_advice(game: Game, question: Question) {
   }
 }
 
-fn recall(before: Answer) -> Text { "Last time you chose {name(before.heavier)}" }
+fn last_time(answer: Answer) -> Text { "Last time you chose {name(answer.heavier)}" }
 
 // If an answer cost nothing, the other one can't be crueler.
-fn reminder(before: Answer, cost: Int?) -> Text {
-  chose = recall(before)
-  nudge = "Would {name(before.lighter)} be crueler?"
+fn last_time_with_cost_and_nudge(answer: Answer, cost: Int?) -> Text {
+  chose = last_time(answer)
+  nudge = "Would {name(answer.lighter)} be crueler?"
   match cost {
     none => "{chose}. {nudge}"
     some(0) => "{chose}, which cost nothing."
