@@ -2,7 +2,7 @@
 // answers.
 import ./level { Level }
 import ./machine { Machine }
-import ./move { Pile, Progress, Question, pile }
+import ./move { Pile, Progress, Question, Side, pile }
 import ./story { Answer, BoxId }
 import ./testing/layout { Line, Screen }
 import ./testing/model
@@ -69,6 +69,19 @@ test "the screen is true throughout a game of any level" (level: Level, seed: u6
   set_time_limit(120s)
   var player = Player.new(level)
   player.wander(seed, expect_true_screen)
+}
+
+test "the ending is true after any run of answers" (level: Level, sides: [Side; 36]) {
+  var player = Player.new(level)
+  for side in sides {
+    if player.question() is none { break }
+    if not player.choose(side) {
+      expect player.choose(if side is :left { :right } else { :left })
+    }
+  }
+
+  expect player.question() is none
+  expect_true_screen(player)
 }
 
 test "80 by 23 shows all that 80 by 24 does" (level: Level, seed: u64) {

@@ -2,10 +2,8 @@
 
 import ./level { Level, Row }
 import ./machine { Machine }
-import ./move { Side }
 import ./testing/codes { backspace, ctrl_h, down, enter, left, right, up }
 import ./testing/layout { draw, screen_after }
-import ./view/look { name }
 
 test "an arrow or a box's letter answers, and other letters don't" {
   expect screen_after("").contains("Which is heavier, A or B?")
@@ -267,46 +265,6 @@ test "any keys can be pressed on a screen of any size" (columns: u8, rows: u8, c
     session.send_event(events[choice % events.size])
     _ = draw(edit session, edit app)
     expect app.game.score() <= app.game.level.top_score()
-  }
-}
-
-// This reads the screen as a player would, and judges it by the answers alone.
-test "the weights and the implications on the screen agree with every answer" (
-  level: Level,
-  sides: [Side; 36],
-) {
-  var app = App.new(), session = ui.Session.new((80, 23))
-  app.move_selection(machines: Int(level.machine), rows: Int(level.row))
-  app.play()
-  for side in sides {
-    app.answer(side)
-    if app.message is :refusal(_) {
-      app.answer(if side is :left { :right } else { :left })
-    }
-  }
-
-  screen = draw(edit session, edit app)
-  weights = screen.weights().text().words().filter_map(word => word.to_int())
-  answers = app.game.story.answers
-  expect weights.size == level.row.size
-  expect answers.all(answer => weights[answer.heavier] > weights[answer.lighter])
-
-  for box in app.game.story.row() {
-    line = screen.right_pane()[1 + box].chars[..23]
-    var above = Set.of([box]), below = Set.of([box])
-    for _ in 0..level.row.size {
-      above.extend(
-        answers.filter(answer => above.has(answer.lighter)).map(answer => answer.heavier)
-      )
-      below.extend(
-        answers.filter(answer => below.has(answer.heavier)).map(answer => answer.lighter)
-      )
-    }
-
-    for other in app.game.story.row() {
-      expect line[..12].has(name(other)) == above.has(other)
-      expect line[11..].has(name(other)) == below.has(other)
-    }
   }
 }
 
