@@ -1,11 +1,11 @@
 // These tests press each key of README.md, in each form that a terminal may send it, and compare
-// what it does with what it's meant to do.
+// what it does with what it's meant to do. Some examples follow, read from the screen.
 import extra/term_ui as ui
 import ./app { App }
 import ./machine { Machine }
 import ./story { BoxId, max_boxes }
 import ./testing/codes { backspace, ctrl_h, down, enter, escape, left, right, up }
-import ./testing/layout { draw }
+import ./testing/layout { draw, screen_after }
 import ./testing/model
 import ./testing/player { letter, player_after }
 
@@ -211,4 +211,41 @@ test "an arrow's symbol, typed as text, does nothing" {
   before = copy player.screen
   player.press(each("←", "→", "↑", "↓"))
   expect player.screen == before
+}
+
+test "an arrow or a box's letter answers, and other letters don't" {
+  expect screen_after("").contains("Which is heavier, A or B?")
+  expect screen_after(each(left, "a", "A")).contains("Which is heavier, A or C?")
+  expect screen_after(each(right, "b")).contains("Which is heavier, B or C?")
+  expect screen_after("c") == screen_after("")
+}
+
+test "Backspace rewinds on a terminal that sends it as Ctrl-H" {
+  expect screen_after("bc{ctrl_h}") == screen_after("bc" + up)
+}
+
+test "replaying undoes a restart" {
+  expect screen_after("bccr").contains("Score 0 ")
+  expect screen_after("bccr" + down.repeat(4)) == screen_after("bcc")
+}
+
+test "a game can be played, restarted and left with Caps Lock on" {
+  expect screen_after("BC").contains("Score 2 ")
+  expect screen_after("BCR").contains("Score 0 ")
+  expect screen_after("BCR" + down).contains("Score 1 ")
+  expect screen_after("BCR" + down + "M").contains("Choose a machine")
+
+  var app = App.new(), session = ui.Session.new((80, 23))
+  session.send_keys(each("{enter}BCQY", "{enter}BCMQY"))
+  _ = draw(edit session, edit app)
+  expect session.has_quit()
+}
+
+test "Esc opens the menu on the level that's being played, where a game's keys do nothing" {
+  var app = App.new(), session = ui.Session.new((80, 23))
+  session.send_keys(down + "{enter}a")
+  session.send_event(:key(:escape, :plain))
+  session.send_keys("abcr{backspace}")
+  expect draw(edit session, edit app).text().contains("[-/8]")
+  expect app.game.score() == 1
 }
