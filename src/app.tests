@@ -20,3 +20,36 @@ test "a refusal's chain is drawn in full, however long it is" {
   screen = draw(edit session, edit app)
   expect read_refusal(screen, game.story.answers, Answer { heavier: 0, lighter: champion }) == chain
 }
+
+test "rewound answers can be replayed until a different one is given" {
+  var app = App.new()
+  app.play()
+  for side in [Side.left, :left, :right] { app.answer(side) }
+  app.restart()
+  app.replay()
+  app.answer(:left)
+  expect app.game.score() == 2 and app.game.tape[2..] == [Answer { heavier: 3, lighter: 0 }]
+  app.answer(:left)
+  expect app.game.score() == 3 and app.game.tape == app.game.story.answers
+}
+
+type Action = answer(Side) | rewind | restart | replay
+
+test "rewinding leaves no trace on the story or the machine" (level: Level, actions: List<Action>) {
+  var app = App { game: Game.new(level), selection: none }
+  for action in actions {
+    match action {
+      :answer(side) => app.answer(side)
+      :rewind => app.rewind()
+      :restart => app.restart()
+      :replay => app.replay()
+    }
+  }
+
+  var fresh = Game.new(level)
+  for answer in app.game.story.answers {
+    fresh.answer(if answer.heavier < answer.lighter { :left } else { :right })
+  }
+
+  expect fresh.story == app.game.story and fresh.move() == app.game.move()
+}
