@@ -20,7 +20,10 @@ test "the screen is true throughout every game with five boxes" {
 test "so is each hint in those games, and each helped ending" {
   set_time_limit(120s)
   var player = Player.new(Level { machine: each(Machine.all), row: :short })
-  player.explore(expect_true_screen, takes_hints: true)
+  player.explore_with_detour(expect_true_screen, (edit at_question) => {
+    at_question.take_hint()
+    expect_true_screen(at_question)
+  })
 }
 
 // Each earlier game leaves its answers in the memory, so ↓ meets some that are accepted, some that
@@ -28,7 +31,12 @@ test "so is each hint in those games, and each helped ending" {
 test "so is what ↓ does at each question of those games" {
   set_time_limit(120s)
   var player = Player.new(Level { machine: each(Machine.all), row: :short })
-  player.explore(expect_true_screen, replays: true)
+  player.explore_with_detour(expect_true_screen, (edit at_question) => {
+    score = at_question.answers.size
+    at_question.replay()
+    expect_true_screen(at_question)
+    if at_question.answers.size > score { at_question.rewind() }
+  })
 }
 
 test "↓ gives just the answer that's shown, throughout every game with five boxes" {

@@ -239,30 +239,19 @@ fn Player.nearly_quit(edit self) {
 }
 
 // Plays every game that goes on from here, by trying both answers and rewinding. It checks the
-// screen after each key. With `replays`, it first tries ↓ at each question.
-pub fn Player.explore(
-  edit self,
-  check: fn(Player),
-  takes_hints: Bool = false,
-  replays: Bool = false,
-) {
+// screen after each key.
+pub fn Player.explore(edit self, check: fn(Player)) {
+  @explore_with_detour(check, (edit _player) => {})
+}
+
+// The detour may press more keys before each answer, but has to end at the same question.
+pub fn Player.explore_with_detour(edit self, check: fn(Player), detour: fn(edit Player)) {
   check(self)
   if @question() is none { return }
-  if replays {
-    score = @answers.size
-    @replay()
-    check(self)
-    if @answers.size > score { @rewind() }
-  }
-
   for side in Side.all {
-    if takes_hints {
-      @take_hint()
-      check(self)
-    }
-
+    detour(edit self)
     if @choose(side) {
-      @explore(check, takes_hints, replays)
+      @explore_with_detour(check, detour)
       @rewind()
     }
 
