@@ -159,7 +159,7 @@ test "each key does its job and nothing else, at each point of a game, with a hi
   }
 }
 
-test "so does each key at a remembered pair, whether that answer would be accepted or refused" {
+test "each key does its job at a remembered pair, whether that answer would be accepted or refused" {
   var app = App.new()
   app.play()
 
@@ -178,7 +178,7 @@ test "so does each key at a remembered pair, whether that answer would be accept
   expect broken_keys(app) == []
 }
 
-test "so does each key with nothing to lose, an answer, a best score or both, and after Q" {
+test "each key does its job with nothing to lose, an answer, a best score or both, and after Q" {
   var app = App.new()
   app.play()
   if each(false, true) {

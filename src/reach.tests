@@ -59,7 +59,7 @@ test "every reach with five or seven boxes can be reached, and can't be beaten" 
 }
 
 // These are the whole book, and the longest searches. The shorter ones are parts of those.
-test "so can the early reaches with nine boxes" {
+test "the early reaches with nine boxes can be reached, and can't be beaten" {
   set_time_limit(300s)
   level = Level { machine: each(Machine.all), row: :long }
   expect_true_reaches(level, judged_from: longest_search / 2)

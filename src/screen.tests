@@ -17,7 +17,7 @@ test "the screen is true throughout every game with five boxes" {
   player.explore(expect_true_screen)
 }
 
-test "so is each hint in those games, and each helped ending" {
+test "each hint and each helped ending is true in every game with five boxes" {
   set_time_limit(120s)
   var player = Player.new(Level { machine: each(Machine.all), row: :short })
   player.explore_with_detour(expect_true_screen, (edit at_question) => {
@@ -28,7 +28,7 @@ test "so is each hint in those games, and each helped ending" {
 
 // Each earlier game leaves its answers in the memory, so ↓ meets some that are accepted, some that
 // are refused, and some that end a game.
-test "so is what ↓ does at each question of those games" {
+test "the screen is true after ↓ at each question of every game with five boxes" {
   set_time_limit(120s)
   var player = Player.new(Level { machine: each(Machine.all), row: :short })
   player.explore_with_detour(expect_true_screen, (edit at_question) => {
@@ -45,7 +45,10 @@ test "↓ gives just the answer that's shown, throughout every game with five bo
   player.explore(expect_no_blind_replay)
 }
 
-test "and throughout a game of any level" (level: Level, seed: u64) {
+test "↓ gives just the answer that's shown, throughout a game of any level" (
+  level: Level,
+  seed: u64,
+) {
   set_time_limit(120s)
   var player = Player.new(level)
   player.wander(seed, expect_no_blind_replay)
