@@ -46,16 +46,16 @@ fn all_keys() -> List<Key> {
   named + model.row(max_boxes).map(box => Key.box(box))
 }
 
-// The arrows and the keypad's Enter have a second form in a terminal's application mode. Backspace
-// is DEL on most terminals, and Ctrl-H on a VT100 and its like. Caps Lock makes a letter a capital.
+// Backspace is DEL on most terminals, and Ctrl-H on a VT100 and its like. Caps Lock makes a letter
+// a capital.
 fn Key.forms(self) -> List<Text> {
   match self {
-    :left => [left, "\x1bOD"]
-    :right => [right, "\x1bOC"]
-    :up => [up, "\x1bOA"]
-    :down => [down, "\x1bOB"]
+    :left => [left, codes.application_left]
+    :right => [right, codes.application_right]
+    :up => [up, codes.application_up]
+    :down => [down, codes.application_down]
     :backspace => [backspace, ctrl_h]
-    :enter => [enter, "\x1bOM"]
+    :enter => [enter, codes.application_enter]
     :escape => [escape]
     :r => ["r", "R"]
     :s => ["s", "S"]

@@ -3,7 +3,7 @@ import sockets { FakeSignals }
 import system { FakeEnv, FakeLog, FakeStdin, FakeStdout }
 import unix { FakeTerminal }
 import extra/tui
-import ./testing/codes { ctrl_c, down, enter, escape, up }
+import ./testing/codes { ctrl_c, down, enter, escape, left, right, up }
 
 with Env = FakeEnv.new(),
   Log = FakeLog.new(),
@@ -79,9 +79,14 @@ test "Esc and ↑ in one write open the menu and move in it" {
 
 // Each character of ASCII, one from outside it, and each form of the arrows and the keypad's Enter.
 fn all_codes() -> List<Text> {
-  var keys = List.filled_by(128, code => "{Char(u8(code))}") + ["é", "\x1bOM"]
-  for last in "ABCD".chars { keys += ["\x1b[{last}", "\x1bO{last}"] }
-  keys
+  List.filled_by(128, code => "{Char(u8(code))}")
+    + ["é", up, down, right, left, codes.application_enter]
+    + [
+      codes.application_up,
+      codes.application_down,
+      codes.application_right,
+      codes.application_left,
+    ]
 }
 
 test "Esc and any key do the same together as apart, in the game, the menu and the question" {
