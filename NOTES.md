@@ -42,7 +42,7 @@ README.md says how the game is played, and explains the words that are used here
   At a settled question it comes under the warning, and gives only the box.
 - **A cost** stays known while its answer is on the tape, rewound or not. An answer that was dropped
   from the tape is new if it's given again, even by ↓. The result lists the slips in order, each with
-  its number and cost. S does exactly what that many presses of ↑ would, and passes over rewound slips.
+  its number and cost. S passes over rewound slips, and rewinds exactly as presses of ↑ would.
 - **A hint or a refusal** takes the place of the advice and the warning, and of each other. It stays
   until I answer, rewind, replay or visit the menu. A key that does nothing leaves it there.
 - **A helped game** says so on its top line and in its result, and leaves an earlier best in place.
@@ -53,7 +53,8 @@ README.md says how the game is played, and explains the words that are used here
   otherwise "play". Its warning names the game that Enter would drop, and Enter then drops it at once.
 - **The question whether to quit** is asked in the game and in the menu. Going back shows exactly the
   screen that I had, with any refusal or hint. Other keys, including Q, do nothing there.
-- **In a window under 80 columns or under 23 rows** the game plays, with a warning that names 80×23.
+- **Everything fits in 80 by 23.** In a window with fewer columns or rows the game plays, with a
+  warning that names 80×23.
 - **Each key is answered within a quarter of a second,** on every level, and nothing is worked out at
   the start.
 - **Esc and the key after it** count as two keys, in order, however close together they come. A

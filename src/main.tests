@@ -70,6 +70,13 @@ fn last_screen(writes: [Str]) -> Text {
   screen.frame(0).text()
 }
 
+test "README.md's first game goes as it says" {
+  expect last_screen([enter]).contains("Which is heavier, A or B?")
+  expect last_screen([enter, "bca"]).contains("C  >  B  >  A")
+  ending = last_screen([enter, "bca", right.repeat(8)])
+  expect ending.contains("E is the heaviest.") and ending.contains("It needed 10 questions. ★")
+}
+
 test "Esc and ↑ in one write open the menu and move in it" {
   menu = last_screen(["{enter}a", escape + up])
   expect menu.contains("The Detective   the middle one        [-/7]")
